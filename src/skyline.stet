@@ -1,0 +1,66 @@
+// The grounded things that a bolt can strike, and which of them each point of the grid is part of.
+import ./grid { Grid, Point }
+
+pub type Kind = ground | roof | spire | rod
+
+// An object is solid from its outline down to the ground. The outline runs from left to right, and
+// a rod's is just its tip.
+pub data Object { name: Text, kind: Kind, outline: List<Point> }
+
+// Returns the object's highest point in this column, or none if it doesn't stand there.
+pub fn Object.top(self, x: Int) -> Int? {
+  var highest: Int? = none
+  for index, right in @outline {
+    left = @outline[max(index - 1, 0)]
+    if not (left.x < x < right.x or x == right.x) { continue }
+
+    // Rounding down keeps every grounded point inside the shape that's drawn.
+    y: Int = if x == right.x {
+      right.y
+    } else {
+      (left.y * (right.x - x) + right.y * (x - left.x)) / (right.x - left.x)
+    }
+
+    highest = max(highest else y, y)
+  }
+
+  highest
+}
+
+pub fn Object.covers(self, point: Point) -> Bool { @top(point.x) is some(top) and point.y <= top }
+
+pub type Skyline { pub readonly grid: Grid, pub readonly objects: List<Object> }
+
+// Adds the open ground, as the last object.
+pub fn Skyline.new(grid: Grid, take built: List<Object>) -> Skyline {
+  outline: List<Point> = [Point { x: 0, y: 0 }, Point { x: grid.width, y: 0 }]
+  built.push(Object { name: "open ground", kind: :ground, outline })
+  Skyline { grid, objects: built }
+}
+
+// Returns the highest grounded point in a column of the grid.
+pub fn Skyline.top(self, x: Int) -> Int {
+  @objects.filter_map(object => object.top(x)).max() else panic("the ground spans the grid")
+}
+
+pub fn Skyline.is_grounded(self, point: Point) -> Bool {
+  @objects.any(object => object.covers(point))
+}
+
+// Returns the position of the object that a point is part of, or none in the open air. Where
+// objects overlap, the taller one stands on the shorter, so a rod is only what's above its roof.
+pub fn Skyline.owner(self, point: Point) -> Size? {
+  claim (result is not none) == @is_grounded(point)
+  claim if result is some(index) { index < @objects.size and @objects[index].covers(point) }
+
+  var owner: Size? = none, lowest_top = 0
+  for index, object in @objects {
+    top = object.top(point.x) else continue
+    if point.y <= top and (owner is none or top < lowest_top) {
+      owner = index
+      lowest_top = top
+    }
+  }
+
+  owner
+}
