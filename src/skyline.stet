@@ -1,6 +1,8 @@
 // The grounded things that a bolt can strike, and which of them each point of the grid is part of.
 import ./grid { Grid, Point }
 
+pub const ground_name = "open ground"
+
 pub type Kind = ground | roof | spire | rod
 
 // An object is solid from its outline down to the ground. The outline runs from left to right, and
@@ -34,7 +36,7 @@ pub type Skyline { pub readonly grid: Grid, pub readonly objects: List<Object> }
 // Adds the open ground, as the last object.
 pub fn Skyline.new(grid: Grid, take built: List<Object>) -> Skyline {
   outline: List<Point> = [Point { x: 0, y: 0 }, Point { x: grid.width, y: 0 }]
-  built.push(Object { name: "open ground", kind: :ground, outline })
+  built.push(Object { name: ground_name, kind: :ground, outline })
   Skyline { grid, objects: built }
 }
 

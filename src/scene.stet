@@ -1,0 +1,161 @@
+// Reads a scene file, whose measurements are in any one unit, and lays it on the grid.
+import ./grid { Grid, Point, Span }
+import ./skyline { Kind, Object, Skyline }
+
+pub data Scene { skyline: Skyline, start: Point }
+  where skyline.grid.has(start) and not skyline.is_grounded(start)
+
+pub table Problem | message: Str {
+  unknown_word    | "expected a line that begins with cloud, roof, spire or rod"
+  bad_backdrop    | "a scene begins with `backdrop WIDTH HEIGHT`, both above 0"
+  too_narrow      | "the backdrop's shorter side is under two steps of the grid, so raise --grid"
+  bad_cloud       | "expected `cloud X,Y`"
+  bad_roof        | "expected `roof NAME: X,Y X,Y ...`, with two points or more"
+  bad_spire       | "expected `spire NAME: X,Y wide WIDTH tall HEIGHT`, with sizes above 0"
+  bad_rod         | "expected `rod NAME: X,Y`"
+  bad_point       | "expected a point such as 120,45.5, with no space in it"
+  off_backdrop    | "this reaches beyond the edge of the backdrop"
+  overhang        | "a roof's points have to run from left to right"
+  name_taken      | "another object has this name"
+  second_cloud    | "a scene has only one cloud line"
+  no_cloud        | "the scene needs a starting place, such as `cloud 800,840`"
+  grounded_cloud  | "the starting place has to be in the open air, above the skyline"
+}
+
+// The line is none if what's wrong is that a line is missing.
+pub data Mistake { line: Int?, problem: Problem }
+
+// A place in the designer's own units.
+data Place { x: F64, y: F64 }
+
+data Backdrop { width: F64, height: F64, grid: Grid }
+
+fn Backdrop.nearest_point(self, place: Place) -> Point {
+  if not (0.0 <= place.x <= @width and 0.0 <= place.y <= @height) { fail Problem.off_backdrop }
+  Point {
+    x: nearest_step(place.x / @width, @grid.width),
+    y: nearest_step(place.y / @height, @grid.height),
+  }
+}
+
+fn nearest_step(share: F64, steps: Span) -> Int {
+  (share * F64(steps)).round().to_int(0, steps) else panic("a share is from 0 to 1")
+}
+
+fn parse_length(word: Str) -> F64? {
+  length = try word.to_float()
+  if length.is_finite() and length > 0.0 { length } else { none }
+}
+
+fn parse_place(word: Str) -> Place {
+  (x, some(y)) = word.cut(',') else fail Problem.bad_point
+  (some(across), some(up)) = (x.to_float(), y.to_float()) else fail Problem.bad_point
+  Place { x: across, y: up }
+}
+
+fn parse_backdrop(line: Str, steps: Span) -> Backdrop {
+  ["backdrop", across, up] = line.words().list() else fail Problem.bad_backdrop
+  width = parse_length(across) else fail Problem.bad_backdrop
+  height = parse_length(up) else fail Problem.bad_backdrop
+  longer = max(width, height)
+  grid = Grid {
+    width: Span.of(nearest_step(width / longer, steps)) else fail Problem.too_narrow,
+    height: Span.of(nearest_step(height / longer, steps)) else fail Problem.too_narrow,
+  }
+
+  Backdrop { width, height, grid }
+}
+
+fn parse_roof(words: [Str]) -> List<Place> {
+  if words.size < 2 { fail Problem.bad_roof }
+  outline = words.map(word => parse_place(word))
+  for index in 1..outline.size {
+    if outline[index].x < outline[index - 1].x { fail Problem.overhang }
+  }
+
+  outline
+}
+
+fn parse_spire(words: [Str]) -> List<Place> {
+  [at, "wide", across, "tall", up] = words else fail Problem.bad_spire
+  tip = parse_place(at)
+  width = parse_length(across) else fail Problem.bad_spire
+  height = parse_length(up) else fail Problem.bad_spire
+  eaves = tip.y - height
+  [Place { x: tip.x - width / 2.0, y: eaves }, tip, Place { x: tip.x + width / 2.0, y: eaves }]
+}
+
+fn parse_rod(words: [Str]) -> List<Place> {
+  [tip] = words else fail Problem.bad_rod
+  [parse_place(tip)]
+}
+
+fn parse_object(keyword: Str, rest: Str, backdrop: Backdrop) -> Object {
+  (label, measurements) = rest.cut_last(':')
+  name = label.trim()
+
+  // Without a name there are no words, so that the message shows the whole form of the line.
+  words: List<Str> = if measurements is some(text) and not name.is_empty() {
+    text.words().list()
+  } else {
+    []
+  }
+
+  (kind, places) = match keyword {
+    "roof" => (Kind.roof, parse_roof(words))
+    "spire" => (Kind.spire, parse_spire(words))
+    "rod" => (Kind.rod, parse_rod(words))
+    else => fail Problem.unknown_word
+  }
+
+  Object { name, kind, outline: places.map(place => backdrop.nearest_point(place)) }
+}
+
+// What has been read so far.
+data Draft {
+  backdrop: Backdrop,
+  objects: List<Object> = [],
+  cloud: (Int, Point)? = none,  // with the number of its line
+}
+
+fn Draft.add(edit self, line_number: Int, line: Str) {
+  keyword = line.words().first() else panic("blank lines are skipped")
+  rest = line.trim_prefix(keyword)
+  if keyword == "cloud" {
+    if @cloud is not none { fail Problem.second_cloud }
+    [place] = rest.words().list() else fail Problem.bad_cloud
+    @cloud = (line_number, @backdrop.nearest_point(parse_place(place)))
+    return
+  }
+
+  object = parse_object(keyword, rest, @backdrop)
+  if object.name == skyline.ground_name or @objects.any(other => other.name == object.name) {
+    fail Problem.name_taken
+  }
+
+  @objects.push(object)
+}
+
+// `steps` is the number of the grid's steps along the backdrop's longer side.
+pub fn parse(text: Str, steps: Span) -> Scene {
+  var draft: Draft? = none
+  for index, raw_line in text.trim_prefix("\u{feff}").lines() {
+    line = raw_line.trim()
+    if line.is_empty() or line.starts_with("#") { continue }
+    {
+      if edit draft is some(begun) {
+        begun.add(index + 1, line)
+      } else {
+        draft = Draft { backdrop: parse_backdrop(line, steps) }
+      }
+    } catch problem {
+      fail Mistake { line: index + 1, problem }
+    }
+  }
+
+  whole = draft else fail Mistake { line: none, problem: :bad_backdrop }
+  (cloud_line, start) = whole.cloud else fail Mistake { line: none, problem: :no_cloud }
+  town = Skyline.new(whole.backdrop.grid, whole.objects)
+  if town.is_grounded(start) { fail Mistake { line: cloud_line, problem: :grounded_cloud } }
+  Scene { skyline: town, start }
+}

@@ -1,0 +1,90 @@
+const sample = """
+  # Measured in centimeters.
+  backdrop 400 200
+
+  cloud 200,190
+  roof Town hall: 20,40 60,71.5 100,40
+  spire St Anne's: east: 300,120 wide 40 tall 70
+  rod Flagpole: 60,100
+  """
+
+fn Object.corners(self) -> List<(Int, Int)> { @outline.map(point => (point.x, point.y)) }
+
+test "measurements go to the nearest point of the grid" {
+  scene = parse(sample, 40)
+  expect scene.skyline.grid == Grid { width: 40, height: 20 }
+  expect scene.start == Point { x: 20, y: 19 }
+  expect scene.skyline.objects.map(object => "{object.kind.name} {object.name} {object.corners()}")
+    == [
+      "roof Town hall [(2, 4), (6, 7), (10, 4)]",
+      "spire St Anne's: east [(28, 5), (30, 12), (32, 5)]",
+      "rod Flagpole [(6, 10)]",
+      "ground open ground [(0, 0), (40, 0)]",
+    ]
+}
+
+test "a tall backdrop has the steps along its height" {
+  expect parse("backdrop 3 6\ncloud 1,6", 40).skyline.grid == Grid { width: 20, height: 40 }
+}
+
+test "a file from Windows is read" {
+  expect parse("\u{feff}backdrop 4 4\r\ncloud\t2,3\r\n", 4).start == Point { x: 2, y: 3 }
+}
+
+fn mistake_in(text: Str) -> Mistake? {
+  _ = parse(text, 10) catch mistake { return mistake }
+  none
+}
+
+test "a mistake in an object names its line" {
+  (line, problem) = each(
+    ("tower A: 1,1", Problem.unknown_word),
+    ("backdrop 9 9", Problem.unknown_word),
+    ("roof A: 1,1", Problem.bad_roof),
+    ("roof : 1,1 2,2", Problem.bad_roof),
+    ("roof 1,1 2,2", Problem.bad_roof),
+    ("roof A: 2,1 1.99,1", Problem.overhang),
+    ("roof A: 1, 1", Problem.bad_point),
+    ("spire A: 5,5 wide 0 tall 2", Problem.bad_spire),
+    ("spire A: 1,5 wide 4 tall 2", Problem.off_backdrop),
+    ("rod A: 1,1 2,2", Problem.bad_rod),
+    ("rod A: 10.01,1", Problem.off_backdrop),
+    ("rod A: 1,-1", Problem.off_backdrop),
+    ("rod Pole: 3,3", Problem.name_taken),
+    ("rod open ground: 3,3", Problem.name_taken),
+    ("cloud 4,9", Problem.second_cloud),
+  )
+  expect mistake_in("backdrop 10 10\ncloud 5,9\nrod Pole: 1,1\n{line}")
+    == Mistake { line: 4, problem }
+}
+
+test "a scene needs a backdrop, and a cloud in the open air" {
+  expect parse("", 10) fails Mistake { line: none, problem: :bad_backdrop }
+  expect parse("cloud 1,1", 10) fails Mistake { line: some(1), problem: :bad_backdrop }
+  expect parse("backdrop 1e999 5", 10) fails Mistake { line: some(1), problem: :bad_backdrop }
+  expect parse("backdrop 100 1", 10) fails Mistake { line: some(1), problem: :too_narrow }
+  expect parse("backdrop 9 9", 10) fails Mistake { line: none, problem: :no_cloud }
+  expect parse("backdrop 9 9\ncloud 1 1", 10) fails Mistake { line: some(2), problem: :bad_cloud }
+  expect parse("backdrop 9 9\ncloud 4,4\nrod A: 4,5", 10) fails Mistake {
+    line: some(2),
+    problem: :grounded_cloud,
+  }
+}
+
+test "any numbers give a scene or a mistake" (
+  width: F64,
+  height: F64,
+  x: F64,
+  y: F64,
+  steps: Span,
+) {
+  text = "backdrop {width} {height}\ncloud {x},{y}\nspire A: {y},{x} wide {x} tall {y}"
+  _ = parse(text, steps) catch _ { return }
+}
+
+test "a damaged file gives a scene or a mistake" (position: u16, new_byte: u8?) {
+  var bytes = copy sample.bytes
+  index = Int(position) % bytes.size
+  if new_byte is some(byte) { bytes[index] = byte } else { bytes.truncate(index) }
+  _ = parse(bytes.utf8_lossy(), 40) catch _ { return }
+}
