@@ -1,0 +1,80 @@
+// Grows a spark from the cloud to the ground, by the dielectric breakdown model.
+import random { Rng }
+import ./channel { Channel, Node }
+import ./field { Field }
+import ./grid { Point }
+import ./scene { Scene }
+import ./skyline { Skyline }
+
+// A step's chance goes with its pull to this power. A low one makes a bush, and a high one a spear.
+pub type Focus = F64 where 1.0 <= it <= 8.0
+
+// The channel's last node is its contact with the skyline's object at position `struck`.
+pub data Bolt { channel: Channel, struck: Size }
+
+spec fn touches_skyline(skyline: Skyline, point: Point) -> Bool {
+  any near: Point {
+    skyline.grid.has(near) and near.is_next_to(point) and skyline.is_grounded(near)
+  }
+}
+
+// Returns the voltage across a step, for each unit of its length.
+fn pull(field: Field, from: Point, to: Point) -> F64 {
+  length = if from.x == to.x or from.y == to.y { 1.0 } else { 2.0.sqrt() }
+
+  // Deep among the branches the voltage is so near 0 that the solver's error can take it below.
+  max(field.voltage(to), 0.0) / length
+}
+
+// Picks one of the steps by chance, and returns its position.
+fn choose(steps: [Node], channel: Channel, field: Field, focus: Focus, edit rng: Rng) -> Size {
+  claim result < steps.size
+
+  weights = steps.map(step => pull(field, channel.nodes[step.parent].at, step.at).pow(focus))
+  rng.weighted(weights) else panic("the ground always pulls on the lowest point")
+}
+
+pub fn grow(scene: Scene, focus: Focus, edit rng: Rng) -> Bolt {
+  spec nodes = result.channel.nodes
+  claim nodes[0].at == scene.start
+
+  // It ends on the object that it reports, and nothing else of it is grounded.
+  claim scene.skyline.owner(nodes[nodes.size - 1].at) == result.struck
+  claim every index in 0..nodes.size - 1 { not scene.skyline.is_grounded(nodes[index].at) }
+
+  // It ends at the first chance: only the last point in the air is next to anything grounded.
+  claim every index in 0..nodes.size - 2 { not touches_skyline(scene.skyline, nodes[index].at) }
+
+  skyline = scene.skyline
+  var channel = Channel.new(scene.start), field = Field.new(skyline, scene.start)
+  var frontier = List<Node>()
+  loop {
+    invariant every node in channel.nodes { not skyline.is_grounded(node.at) }
+    invariant every step in frontier { not skyline.is_grounded(step.at) }
+    invariant every index in 0..channel.nodes.size - 1 {
+      not touches_skyline(skyline, channel.nodes[index].at)
+    }
+
+    tip = channel.tip()
+    around = skyline.grid.neighbors(channel.nodes[tip].at)
+    if around.any(at => skyline.is_grounded(at)) {
+      contacts = around.filter(at => skyline.is_grounded(at)).map(at => Node { at, parent: tip })
+      contact = contacts[choose(contacts, channel, field, focus, edit rng)]
+      if not channel.extend(contact) { panic("only the tip is next to the skyline") }
+      return Bolt { channel, struck: skyline.owner(contact.at) else panic("it's grounded") }
+    }
+
+    prove not touches_skyline(skyline, channel.nodes[tip].at)
+
+    // A step may have been blocked since it was listed, and then another is drawn.
+    frontier.extend(around.map(at => Node { at, parent: tip }))
+    loop {
+      step = frontier.swap_remove(choose(frontier, channel, field, focus, edit rng))
+      if channel.extend(step) {
+        field.conduct(step.at)
+        frontier.retain(other => other.at != step.at)
+        break
+      }
+    }
+  }
+}

@@ -1,0 +1,88 @@
+import ./grid
+import ./skyline
+import ./scene
+
+type Side = Int where 2 <= it <= 16
+type Percent = Int where 0 <= it <= 100
+type Place = (Percent, Percent)
+
+// Checks a bolt from its points alone, as someone would who looked at the picture.
+test "any scene's bolt is a tree that ends at its first contact" (
+  size: (Side, Side),
+  places: (Place, Place, Place, Place),
+  focus: Focus,
+  seed: u8,
+) {
+  (width, height) = size
+  [start, tip, left, right] = [places.0, places.1, places.2, places.3].map(((x, y)) => {
+    Point { x: x * width / 100, y: y * height / 100 }
+  }) else panic("there are four")
+
+  town = Skyline.new(grid.Grid { width, height }, [
+    skyline.Object { name: "rod", kind: :rod, outline: [tip] },
+    skyline.Object {
+      name: "roof",
+      kind: :roof,
+      outline: [left, right].sorted_by(point => point.x),
+    },
+  ])
+  if town.is_grounded(start) { return }  // A scene file with such a start is refused.
+
+  var rng = random.new(seed)
+  bolt = grow(Scene { skyline: town, start }, focus, edit rng)
+  nodes = bolt.channel.nodes
+  expect Set.of(nodes.map(node => node.at)).size == nodes.size
+  expect town.objects[bolt.struck].covers(nodes[nodes.size - 1].at)
+  expect nodes[nodes.size - 1].parent == nodes.size - 2
+  for node in nodes[..nodes.size - 2] {
+    for x in max(node.at.x - 1, 0)..=min(node.at.x + 1, width) {
+      expect node.at.y - 1 > town.top(x)
+    }
+  }
+}
+
+fn strikes(text: Str, bolts: Int) -> List<Int> {
+  town = scene.parse("backdrop 24 16\n{text}", 24)
+  var counts = List.filled(town.skyline.objects.size, 0)
+  var rng = random.new(1)
+  for _ in 0..bolts { counts[grow(town, 2.5, edit rng).struck] += 1 }
+
+  counts
+}
+
+// A separate model, solved in full at every step, split 1,000 bolts 450, 499 and 51. The bounds are
+// about three standard deviations from what that predicts.
+test "twin rods share the strikes, and shelter the ground" {
+  set_time_limit(120s)
+  [west, east, ground] = strikes("cloud 12,15\nrod W: 7,6\nrod E: 17,6", 100) else panic("three")
+  expect west >= 35 and east >= 35 and ground <= 11
+}
+
+// The same model split these 177, 798 and 25.
+test "a tall rod draws bolts from a short one that's straight below the cloud" {
+  set_time_limit(120s)
+  [short, tall, _] = strikes("cloud 12,15\nrod S: 12,3\nrod T: 18,9", 60) else panic("three")
+  expect tall >= 39 and short <= 19
+}
+
+test "a step's chance goes with a power of its pull" {
+  town = scene.parse("backdrop 8 8\ncloud 4,5", 8)
+  (channel, field) = (Channel.new(town.start), Field.new(town.skyline, town.start))
+  (side, slant) = (Point { x: 5, y: 5 }, Point { x: 5, y: 4 })
+  steps = [Node { at: side, parent: 0 }, Node { at: slant, parent: 0 }]
+  focus = each(1.0, 4.0)
+  odds = (field.voltage(slant) / 1.41421 / field.voltage(side)).pow(focus)
+  var rng = random.new(1), slants = 0
+  for _ in 0..10_000 { slants += choose(steps, channel, field, focus, edit rng) }
+  expect (F64(slants) / 10_000.0).is_near(odds / (1.0 + odds), 0.015)
+}
+
+test "a seed repeats its bolt, and another gives another" {
+  town = scene.parse("backdrop 16 16\ncloud 8,15", 16)
+  [first, again, other] = [1, 1, 2].map(seed => {
+    var rng = random.new(seed)
+    grow(town, 2.0, edit rng).channel.nodes
+  }) else panic("three")
+
+  expect again == first and other != first
+}
