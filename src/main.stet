@@ -1,6 +1,7 @@
 // lightning SCENE [OPTIONS]
 //
-// Reads a scene, grows its bolts and prints the tally.
+// Reads a scene, grows its bolts, saves their pictures if there's a folder for them, and prints
+// the tally.
 import cli
 import io
 import parallel
@@ -8,34 +9,41 @@ import random
 import system
 import ./bolt { Bolt, Focus }
 import ./grid { Span }
+import ./picture
 import ./scene { Mistake, Scene }
 import ./tally { Tally }
+import ./view { Pixels, View }
 
 // Bolts grow side by side in batches, so that a long run doesn't keep them all in memory.
 const batch_size = 64
+
+const tally_name = "tally.txt"
 
 type Count = u32 where it >= 1, "has to be 1 or more"
 
 // Grows lightning above a skyline, and prints a tally of what it strikes.
 data Options {
-  scene: cli.File,     // the skyline and the starting place
-  bolts: Count = 4,    // how many bolts to grow
-  first: Count = 1,    // the first bolt's number, to make one again by itself
-  seed: Int = 1,       // another seed gives other bolts
-  focus: Focus = 2.5,  // from 1, for a bushy bolt, to 8, for a nearly straight one
-  grid: Span = 320,    // the grid's steps along the backdrop's longer side
+  scene: cli.File,      // the skyline and the starting place
+  out: cli.File?,       // the folder for the pictures and the tally. Without it, nothing is saved
+  bolts: Count = 4,     // how many bolts to grow
+  first: Count = 1,     // the first bolt's number, to make one again by itself
+  seed: Int = 1,        // another seed gives other bolts
+  focus: Focus = 2.5,   // low for a bushy bolt, and high for a nearly straight one
+  grid: Span = 320,     // the grid's steps along the backdrop's longer side
+  size: Pixels = 1280,  // a picture's pixels along its longer side
 }
 
-Options is cli.Cli { scene as "SCENE", bolts as "-n --bolts" }
+Options is cli.Cli {
+  scene as "SCENE", out as "-o --out FOLDER", bolts as "-n --bolts"
+}
 
-// The ways that a run can fail. Each one holds the message for the user.
-type Failure = bad_input(Text) | write_failed(Text)
+type BadInput { message: Text }
 
 fn read_scene(options: Options) -> Scene {
-  text = io.read_text(options.scene.path()) catch e { fail Failure.bad_input("{e}") }
+  text = io.read_text(options.scene.path()) catch e { fail BadInput { message: "{e}" } }
   scene.parse(text, options.grid) catch mistake {
     place = if mistake.line is some(line) { ":{line}" } else { "" }
-    fail Failure.bad_input("{options.scene.text()}{place}: {mistake.problem.message}")
+    fail BadInput { message: "{options.scene.text()}{place}: {mistake.problem.message}" }
   }
 }
 
@@ -47,17 +55,47 @@ fn grow_bolts(town: Scene, focus: Focus, seed: Int, first: Int, count: Size) -> 
   })
 }
 
+// The folder that a run saves in.
+data Output { folder: Path, scene_file: Path }
+
+fn Output.path(self, name: Str) -> Path {
+  path: Path = "{@folder}/{name}"
+  if io.is_same_file(path, @scene_file) {
+    fail BadInput { message: "{name} would replace the scene" }
+  }
+
+  path
+}
+
+// An earlier run's tally goes first, so that it's never left beside pictures that it doesn't match.
+fn Output.prepare(self) {
+  io.make_folders(@folder)
+  io.remove(@path(tally_name))
+}
+
+fn Output.save_pictures(self, number: Int, grown: Bolt, frame: View) {
+  io.save(@path("bolt-{number.zero_pad(3)}-flash.ppm"), picture.flash(grown.channel, frame))
+}
+
 fn run(options: Options) {
   town = read_scene(options)
+  output = options.out.map(out => Output { folder: out.path(), scene_file: options.scene.path() })
+  if output is some(folder) { folder.prepare() }
+
+  frame = View.new(town.skyline.grid, options.size)
   var strikes = Tally.new(town.skyline.objects.size)
   end = Int(options.first) + Int(options.bolts)
   for first in Int(options.first)..end by batch_size {
     batch = grow_bolts(town, options.focus, options.seed, first, min(batch_size, end - first))
-    for offset, grown in batch { strikes.record(first + offset, grown.struck) }
+    for offset, grown in batch {
+      strikes.record(first + offset, grown.struck)
+      if output is some(folder) { folder.save_pictures(first + offset, grown, frame) }
+    }
   }
 
   report = strikes.report(town.skyline.objects)
-  io.with_stdout(add => add(report)) catch e { fail Failure.write_failed("{e}") }
+  if output is some(folder) { io.save(folder.path(tally_name), report) }
+  io.with_stdout(add => add(report))
 }
 
 fn report_error(exit_code: u8, message: Str) -> u8 {
@@ -68,8 +106,8 @@ fn main() -> u8 {
   options = cli.read<Options>("lightning") catch e { return cli.report(e) }
   run(options) catch failure {
     return match failure {
-      :bad_input(message) => report_error(2, message)
-      :write_failed(message) => report_error(3, message)
+      BadInput(bad) => report_error(2, bad.message)
+      io.Error(e) => report_error(3, "{e}")
     }
   }
 

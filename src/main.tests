@@ -1,5 +1,5 @@
 // These tests run the real main on a simulated machine.
-import server/scenarios { CommandResult, run_command, write_file }
+import server/scenarios { CommandResult, read_file, read_file_bytes, run_command, write_file }
 
 const village = """
   backdrop 16 12
@@ -66,5 +66,42 @@ test "a bad scene or option exits with 2, and says what's wrong" with scenarios 
       result = run_command("village {option}")
       expect result.exit_code == 2 and result.stderr.contains(option.cut(' ').0)
     }
+  })
+}
+
+fn saved(path: Str) -> List<u8> { read_file_bytes(path) else panic("{path} is missing") }
+
+const small = "--grid 16 --size 32"
+
+test "the folder gets each flash and the tally, and a bolt can be made again alone" with scenarios {
+  with_tool(() => {
+    result = run_command("village {small} -n 2 -o all")
+    expect result.exit_code == 0 and read_file("all/tally.txt") == result.stdout
+    expect saved("all/bolt-001-flash.ppm").starts_with("P6\n32 24\n255\n")
+    expect saved("all/bolt-001-flash.ppm") != saved("all/bolt-002-flash.ppm")
+
+    expect run_command("village {small} -n 1 --first 2 -o one").exit_code == 0
+    expect saved("one/bolt-002-flash.ppm") == saved("all/bolt-002-flash.ppm")
+    expect read_file_bytes("one/bolt-001-flash.ppm") is none
+  })
+}
+
+test "the scene is never overwritten" with scenarios {
+  name = each("tally.txt", "bolt-001-flash.ppm")
+  with_tool(() => {
+    write_file("out/{name}", village)
+    expect run_command("out/{name} {small} -o out")
+      == CommandResult { exit_code: 2, stderr: "lightning: {name} would replace the scene\n" }
+    expect read_file("out/{name}") == village
+  })
+}
+
+test "a picture that can't be saved exits with 3, and leaves no old tally" with scenarios {
+  with_tool(() => {
+    write_file("out/tally.txt", "from an earlier run")
+    write_file("out/bolt-002-flash.ppm/in-the-way", "")
+    result = run_command("village {small} -o out")
+    expect result.exit_code == 3 and result.stderr.contains("bolt-002-flash.ppm")
+    expect result.stdout == "" and read_file("out/tally.txt") is none
   })
 }

@@ -1,0 +1,48 @@
+import random
+import shading { Vec2 }
+import ./bolt
+import ./scene { Scene }
+
+fn village() -> Scene {
+  scene.parse("backdrop 24 18\ncloud 12,17\nroof Barn: 2,4 9,4\nrod Pole: 20,5", 24)
+}
+
+fn grow(seed: Int) -> Channel {
+  var rng = random.new(seed)
+  bolt.grow(village(), 1.5, edit rng).channel
+}
+
+// Reads a pixel back from the file, and returns the sum of its three values.
+fn light_at(file: [u8], view: View, place: Vec2) -> Int {
+  header = "P6\n{view.width} {view.height}\n255\n"
+  expect file.starts_with(header) and file.size == header.size + 3 * view.width * view.height
+  x = place.x.to_int_clamped(0, view.width - 1)
+  y = place.y.to_int_clamped(0, view.height - 1)
+  at = header.size + 3 * (y * view.width + x)
+  file[at..at + 3].sum(value => Int(value))
+}
+
+// Returns where each node after the root is drawn, for the main channel and for the side branches.
+fn drawn_places(channel: Channel, view: View) -> (List<Vec2>, List<Vec2>) {
+  lines = strokes.of_channel(channel, brightness.levels(channel, 0), view)
+  var main = List<Vec2>(), side = List<Vec2>(), next_on_main = channel.tip()
+  for index in reverse 1..channel.nodes.size {
+    if index == next_on_main {
+      main.push(lines[index - 1].to)
+      next_on_main = channel.nodes[index].parent
+    } else {
+      side.push(lines[index - 1].to)
+    }
+  }
+
+  (main, side)
+}
+
+test "in the flash, every side branch shows, and is dimmer than all of the main channel" {
+  channel = grow(each(1..4))
+  view = View.new(village().skyline.grid, 144)
+  file = flash(channel, view)
+  (main, side) = drawn_places(channel, view)
+  expect main.all(place => light_at(file, view, place) == 765)
+  expect not side.is_empty() and side.all(place => 0 < light_at(file, view, place) < 765)
+}
