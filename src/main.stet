@@ -28,7 +28,7 @@ data Options {
   bolts: Count = 4,     // how many bolts to grow
   first: Count = 1,     // the first bolt's number, to make one again by itself
   seed: Int = 1,        // another seed gives other bolts
-  focus: Focus = 2.5,   // low for a bushy bolt, and high for a nearly straight one
+  focus: Focus = 1.8,   // low for a bushy bolt, and high for a nearly straight one
   grid: Span = 320,     // the grid's steps along the backdrop's longer side
   size: Pixels = 1280,  // a picture's pixels along its longer side
 }

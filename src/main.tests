@@ -43,7 +43,7 @@ test "each bolt is tallied once, for the object at its end, in any batch" with s
   town = scene.parse(village, 16)
   expected = List.filled_by(batch_size + 2, offset => {
     var rng = random.stream(7, offset + 5)
-    nodes = bolt.grow(town, 2.5, edit rng).channel.nodes
+    nodes = bolt.grow(town, 1.8, edit rng).channel.nodes
     end = nodes[nodes.size - 1].at
     name: Text = if end.y == 0 { "open" } else if end.x == 12 { "Pole" } else { "Barn" }
     (offset + 5, name)

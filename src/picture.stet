@@ -1,10 +1,21 @@
 // Paints a bolt, as a PPM file.
+import arrays
+import shading { Rgb, exp, rgb, sqrt }
 import ./brightness { BranchLevel, full }
 import ./channel { Channel }
+import ./haze { Halo }
 import ./strokes
-import ./view { View }
+import ./view { View, pixel_center }
 
-const flash_branch_limit: BranchLevel = 190
+const flash_branch_limit: BranchLevel = 215
+
+const glow_color = rgb(0.42, 0.42, 1.0)
+
+const halos = [
+  Halo { spread: 0.0016, strength: 0.8 },
+  Halo { spread: 0.007, strength: 0.25 },
+  Halo { spread: 0.03, strength: 0.07 },
+]
 
 // Returns one of a pixel's three values. `peak` is the main channel's, which nothing can outshine.
 fn blend(behind: u8, peak: u8, level: u8) -> u8 {
@@ -15,12 +26,29 @@ fn blend(behind: u8, peak: u8, level: u8) -> u8 {
   base + u8(Int(peak - base) * Int(level) / full)
 }
 
+// Turns light into a pixel's values, as film would. The grain, from 0 to 1, hides banding.
+fn develop(light: Rgb, grain: F32) -> [u8; 3] {
+  arrays.map([light.r, light.g, light.b], amount => {
+    u8((255.0 * sqrt(1.0 - exp(-amount)) + grain).to_int_clamped(0, 255))
+  })
+}
+
 pub fn flash(channel: Channel, view: View) -> List<u8> {
   lines = strokes.of_channel(channel, brightness.levels(channel, flash_branch_limit), view)
+  levels = strokes.draw(lines, view)
+  glow = haze.glow(lines, halos, view)
+
   var file = copy "P6\n{view.width} {view.height}\n255\n".bytes
-  for level in strokes.draw(lines, view) {
-    for _ in 0..3 { file.push(blend(0, 255, level)) }
-  }
+  header_size = file.size
+  file.grow_by(3 * levels.size, 0)
+  file[header_size..].parallel_chunks(3 * view.width, (first, edit row) => {
+    y = first / (3 * view.width)
+    for x in 0..view.width {
+      at = y * view.width + x
+      behind = develop(glow_color * glow.at(pixel_center(x, y)), shading.random(at))
+      for color in 0..3 { row[3 * x + color] = blend(behind[color], 255, levels[at]) }
+    }
+  })
 
   file
 }
