@@ -9,10 +9,10 @@ import random
 import system
 import ./bolt { Bolt, Focus }
 import ./grid { Span }
-import ./picture
+import ./picture { Stage }
 import ./scene { Mistake, Scene }
 import ./tally { Tally }
-import ./view { Pixels, View }
+import ./view { Pixels }
 
 // Bolts grow side by side in batches, so that a long run doesn't keep them all in memory.
 const batch_size = 64
@@ -31,6 +31,7 @@ data Options {
   focus: Focus = 1.8,   // low for a bushy bolt, and high for a nearly straight one
   grid: Span = 320,     // the grid's steps along the backdrop's longer side
   size: Pixels = 1280,  // a picture's pixels along its longer side
+  bolt_only: Bool,      // leave all else black, to project onto the painted backdrop
 }
 
 Options is cli.Cli {
@@ -55,8 +56,8 @@ fn grow_bolts(town: Scene, focus: Focus, seed: Int, first: Int, count: Size) -> 
   })
 }
 
-// The folder that a run saves in.
-data Output { folder: Path, scene_file: Path }
+// Where a run saves, and how it paints.
+data Output { folder: Path, scene_file: Path, stage: Stage }
 
 fn Output.path(self, name: Str) -> Path {
   path: Path = "{@folder}/{name}"
@@ -73,23 +74,27 @@ fn Output.prepare(self) {
   io.remove(@path(tally_name))
 }
 
-fn Output.save_pictures(self, number: Int, grown: Bolt, frame: View) {
-  io.save(@path("bolt-{number.zero_pad(3)}-flash.ppm"), picture.flash(grown.channel, frame))
+fn Output.save_pictures(self, number: Int, grown: Bolt) {
+  io.save(@path("bolt-{number.zero_pad(3)}-flash.ppm"), @stage.flash(grown.channel))
 }
 
 fn run(options: Options) {
   town = read_scene(options)
-  output = options.out.map(out => Output { folder: out.path(), scene_file: options.scene.path() })
+  output = options.out.map(out => Output {
+    folder: out.path(),
+    scene_file: options.scene.path(),
+    stage: Stage.new(town, options.size, options.bolt_only),
+  })
+
   if output is some(folder) { folder.prepare() }
 
-  frame = View.new(town.skyline.grid, options.size)
   var strikes = Tally.new(town.skyline.objects.size)
   end = Int(options.first) + Int(options.bolts)
   for first in Int(options.first)..end by batch_size {
     batch = grow_bolts(town, options.focus, options.seed, first, min(batch_size, end - first))
     for offset, grown in batch {
       strikes.record(first + offset, grown.struck)
-      if output is some(folder) { folder.save_pictures(first + offset, grown, frame) }
+      if output is some(folder) { folder.save_pictures(first + offset, grown) }
     }
   }
 

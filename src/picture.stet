@@ -4,8 +4,10 @@ import shading { Rgb, exp, rgb, sqrt }
 import ./brightness { BranchLevel, full }
 import ./channel { Channel }
 import ./haze { Halo }
+import ./scene { Scene }
+import ./scenery { Scenery }
 import ./strokes
-import ./view { View, pixel_center }
+import ./view { Pixels, View, pixel_center }
 
 const flash_branch_limit: BranchLevel = 215
 
@@ -33,7 +35,17 @@ fn develop(light: Rgb, grain: F32) -> [u8; 3] {
   })
 }
 
-pub fn flash(channel: Channel, view: View) -> List<u8> {
+// What all of a run's pictures share. With `is_bolt_only`, the skyline still hides the glow behind
+// it, but nothing is lit except the bolt.
+pub type Stage { view: View, scenery: Scenery, is_bolt_only: Bool }
+
+pub fn Stage.new(scene: Scene, size: Pixels, is_bolt_only: Bool) -> Stage {
+  view = View.new(scene.skyline.grid, size)
+  Stage { view, scenery: Scenery.new(scene, view), is_bolt_only }
+}
+
+pub fn Stage.flash(self, channel: Channel) -> List<u8> {
+  view = @view
   lines = strokes.of_channel(channel, brightness.levels(channel, flash_branch_limit), view)
   levels = strokes.draw(lines, view)
   glow = haze.glow(lines, halos, view)
@@ -45,7 +57,9 @@ pub fn flash(channel: Channel, view: View) -> List<u8> {
     y = first / (3 * view.width)
     for x in 0..view.width {
       at = y * view.width + x
-      behind = develop(glow_color * glow.at(pixel_center(x, y)), shading.random(at))
+      var light = glow_color * (glow.at(pixel_center(x, y)) * @scenery.openness(x, y))
+      if not @is_bolt_only { light += @scenery.light(x, y, 1.0) }
+      behind = develop(light, shading.random(at))
       for color in 0..3 { row[3 * x + color] = blend(behind[color], 255, levels[at]) }
     }
   })

@@ -1,7 +1,6 @@
 import random
 import shading { Vec2 }
 import ./bolt
-import ./scene { Scene }
 
 fn village() -> Scene {
   scene.parse("backdrop 24 18\ncloud 12,17\nroof Barn: 2,4 9,4\nrod Pole: 20,5", 24)
@@ -40,9 +39,23 @@ fn drawn_places(channel: Channel, view: View) -> (List<Vec2>, List<Vec2>) {
 
 test "in the flash, every side branch shows, and is dimmer than all of the main channel" {
   channel = grow(each(1..4))
-  view = View.new(village().skyline.grid, 144)
-  file = flash(channel, view)
+  stage = Stage.new(village(), 144, each(false, true))
+  (view, file) = (stage.view, stage.flash(channel))
   (main, side) = drawn_places(channel, view)
   expect main.all(place => light_at(file, view, place) == 765)
   expect not side.is_empty() and side.all(place => 0 < light_at(file, view, place) < 765)
+}
+
+test "a picture of only the bolt is black away from it" {
+  is_bolt_only = each(false, true)
+  stage = Stage.new(village(), 144, is_bolt_only)
+  corner = light_at(stage.flash(grow(1)), stage.view, Vec2.zero())
+  expect (corner == 0) == is_bolt_only
+}
+
+test "any size of picture can be painted" (size: u8, focus: bolt.Focus, is_tall: Bool) {
+  town = scene.parse(if is_tall { "backdrop 2 9\ncloud 0,9" } else { "backdrop 9 2\ncloud 9,2" }, 9)
+  var rng = random.new(size)
+  stage = Stage.new(town, size % 40 + 1, false)
+  _ = light_at(stage.flash(bolt.grow(town, focus, edit rng).channel), stage.view, Vec2.zero())
 }
