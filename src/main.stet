@@ -8,6 +8,8 @@ import parallel
 import random
 import system
 import ./bolt { Bolt, Focus }
+import ./channel { Channel }
+import ./frames
 import ./grid { Span }
 import ./picture { Stage }
 import ./scene { Mistake, Scene }
@@ -30,6 +32,7 @@ data Options {
   seed: Int = 1,        // another seed gives other bolts
   focus: Focus = 1.8,   // low for a bushy bolt, and high for a nearly straight one
   grid: Span = 320,     // the grid's steps along the backdrop's longer side
+  leaders: u16 = 4,     // how many faint frames lead up to each flash
   size: Pixels = 1280,  // a picture's pixels along its longer side
   bolt_only: Bool,      // leave all else black, to project onto the painted backdrop
 }
@@ -57,7 +60,7 @@ fn grow_bolts(town: Scene, focus: Focus, seed: Int, first: Int, count: Size) -> 
 }
 
 // Where a run saves, and how it paints.
-data Output { folder: Path, scene_file: Path, stage: Stage }
+data Output { folder: Path, scene_file: Path, stage: Stage, leaders: u16 }
 
 fn Output.path(self, name: Str) -> Path {
   path: Path = "{@folder}/{name}"
@@ -74,8 +77,19 @@ fn Output.prepare(self) {
   io.remove(@path(tally_name))
 }
 
-fn Output.save_pictures(self, number: Int, grown: Bolt) {
-  io.save(@path("bolt-{number.zero_pad(3)}-flash.ppm"), @stage.flash(grown.channel))
+// A bolt's files sort in the order that they're to be shown.
+fn Output.save_pictures(self, number: Int, channel: Channel) {
+  last = Int(@leaders) + 1
+  for position in 1..=last {
+    (title, frame) = if position == last {
+      ("flash", frames.flash(channel))
+    } else {
+      ("leader", frames.leader(channel, u16(position), @leaders))
+    }
+
+    name = "bolt-{number.zero_pad(3)}-{position.zero_pad("{last}".size)}-{title}.ppm"
+    io.save(@path(name), @stage.paint(channel, frame))
+  }
 }
 
 fn run(options: Options) {
@@ -84,6 +98,7 @@ fn run(options: Options) {
     folder: out.path(),
     scene_file: options.scene.path(),
     stage: Stage.new(town, options.size, options.bolt_only),
+    leaders: options.leaders,
   })
 
   if output is some(folder) { folder.prepare() }
@@ -94,7 +109,7 @@ fn run(options: Options) {
     batch = grow_bolts(town, options.focus, options.seed, first, min(batch_size, end - first))
     for offset, grown in batch {
       strikes.record(first + offset, grown.struck)
-      if output is some(folder) { folder.save_pictures(first + offset, grown) }
+      if output is some(folder) { folder.save_pictures(first + offset, grown.channel) }
     }
   }
 

@@ -77,17 +77,17 @@ test "the folder gets each flash and the tally, and a bolt can be made again alo
   with_tool(() => {
     result = run_command("village {small} -n 2 -o all")
     expect result.exit_code == 0 and read_file("all/tally.txt") == result.stdout
-    expect saved("all/bolt-001-flash.ppm").starts_with("P6\n32 24\n255\n")
-    expect saved("all/bolt-001-flash.ppm") != saved("all/bolt-002-flash.ppm")
+    expect saved("all/bolt-001-5-flash.ppm").starts_with("P6\n32 24\n255\n")
+    expect saved("all/bolt-001-5-flash.ppm") != saved("all/bolt-002-5-flash.ppm")
 
     expect run_command("village {small} -n 1 --first 2 -o one").exit_code == 0
-    expect saved("one/bolt-002-flash.ppm") == saved("all/bolt-002-flash.ppm")
-    expect read_file_bytes("one/bolt-001-flash.ppm") is none
+    expect saved("one/bolt-002-5-flash.ppm") == saved("all/bolt-002-5-flash.ppm")
+    expect read_file_bytes("one/bolt-001-5-flash.ppm") is none
   })
 }
 
 test "the scene is never overwritten" with scenarios {
-  name = each("tally.txt", "bolt-001-flash.ppm")
+  name = each("tally.txt", "bolt-001-5-flash.ppm")
   with_tool(() => {
     write_file("out/{name}", village)
     expect run_command("out/{name} {small} -o out")
@@ -99,9 +99,25 @@ test "the scene is never overwritten" with scenarios {
 test "a picture that can't be saved exits with 3, and leaves no old tally" with scenarios {
   with_tool(() => {
     write_file("out/tally.txt", "from an earlier run")
-    write_file("out/bolt-002-flash.ppm/in-the-way", "")
+    write_file("out/bolt-002-5-flash.ppm/in-the-way", "")
     result = run_command("village {small} -o out")
-    expect result.exit_code == 3 and result.stderr.contains("bolt-002-flash.ppm")
+    expect result.exit_code == 3 and result.stderr.contains("bolt-002-5-flash.ppm")
     expect result.stdout == "" and read_file("out/tally.txt") is none
+  })
+}
+
+test "each leading frame is saved before the flash, with more light than the last" with scenarios {
+  with_tool(() => {
+    expect run_command("village --grid 32 --size 64 -n 1 --leaders 2 --bolt-only -o out").exit_code
+      == 0
+    light = ["1-leader", "2-leader", "3-flash"].map(
+      name => saved("out/bolt-001-{name}.ppm").sum(value => Int(value))
+    )
+    expect light[0] < light[1] and 2 * light[1] < light[2]
+
+    expect run_command("village {small} -n 1 --leaders 0 -o none").exit_code == 0
+    expect read_file_bytes("none/bolt-001-1-flash.ppm") is not none
+    expect run_command("village {small} -n 1 --leaders 9 -o nine").exit_code == 0
+    expect read_file_bytes("nine/bolt-001-01-leader.ppm") is not none
   })
 }

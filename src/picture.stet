@@ -1,15 +1,14 @@
-// Paints a bolt, as a PPM file.
+// Paints one frame of a bolt, as a PPM file.
 import arrays
 import shading { Rgb, exp, rgb, sqrt }
-import ./brightness { BranchLevel, full }
+import ./brightness { full }
 import ./channel { Channel }
+import ./frames { Frame }
 import ./haze { Halo }
 import ./scene { Scene }
 import ./scenery { Scenery }
 import ./strokes
 import ./view { Pixels, View, pixel_center }
-
-const flash_branch_limit: BranchLevel = 215
 
 const glow_color = rgb(0.42, 0.42, 1.0)
 
@@ -44,9 +43,10 @@ pub fn Stage.new(scene: Scene, size: Pixels, is_bolt_only: Bool) -> Stage {
   Stage { view, scenery: Scenery.new(scene, view), is_bolt_only }
 }
 
-pub fn Stage.flash(self, channel: Channel) -> List<u8> {
-  view = @view
-  lines = strokes.of_channel(channel, brightness.levels(channel, flash_branch_limit), view)
+pub fn Stage.paint(self, channel: Channel, frame: Frame) -> List<u8> {
+  (view, exposure) = (@view, frame.exposure)
+  all_lines = strokes.of_channel(channel, brightness.levels(channel, exposure.branch_limit), view)
+  lines = all_lines[..frame.links]
   levels = strokes.draw(lines, view)
   glow = haze.glow(lines, halos, view)
 
@@ -57,10 +57,13 @@ pub fn Stage.flash(self, channel: Channel) -> List<u8> {
     y = first / (3 * view.width)
     for x in 0..view.width {
       at = y * view.width + x
-      var light = glow_color * (glow.at(pixel_center(x, y)) * @scenery.openness(x, y))
-      if not @is_bolt_only { light += @scenery.light(x, y, 1.0) }
+      var light =
+        glow_color * (exposure.glow * glow.at(pixel_center(x, y)) * @scenery.openness(x, y))
+      if not @is_bolt_only { light += @scenery.light(x, y, exposure.glow) }
       behind = develop(light, shading.random(at))
-      for color in 0..3 { row[3 * x + color] = blend(behind[color], 255, levels[at]) }
+      for color in 0..3 {
+        row[3 * x + color] = blend(behind[color], exposure.peak[color], levels[at])
+      }
     }
   })
 

@@ -1,0 +1,32 @@
+// What each of a bolt's pictures shows: the faint leading frames, and then the flash.
+import ./brightness { BranchLevel }
+import ./channel { Channel }
+
+pub data Exposure {
+  peak: [u8; 3],  // the main channel's color
+  branch_limit: BranchLevel,
+  glow: F32,  // 1 in the flash
+}
+
+// Before the contact no current flows, so the side branches are nearly as bright as the channel.
+const leading = Exposure { peak: [138, 132, 200], branch_limit: 250, glow: 0.05 }
+const flashing = Exposure { peak: [255, 255, 255], branch_limit: 205, glow: 1.0 }
+
+// `links` is how many links have been lit by then.
+pub data Frame { links: Size, exposure: Exposure }
+
+pub fn flash(channel: Channel) -> Frame {
+  claim result.links == channel.nodes.size - 1
+
+  Frame { links: channel.tip(), exposure: flashing }
+}
+
+// Returns one of `count` leading frames, which are numbered from 1. The main channel advances by
+// the same length in each, and the last stops a third of that short of the contact.
+pub fn leader(channel: Channel, number: u16, count: u16) -> Frame {
+  require 1 <= number <= count, channel.nodes.size >= 2
+
+  path = brightness.main_channel(channel)
+  advanced = (path.size - 1) * 3 * Int(number) / (3 * Int(count) + 1)
+  Frame { links: path[path.size - 1 - advanced], exposure: leading }
+}
