@@ -74,3 +74,18 @@ test "any size of picture can be painted" (size: u8, focus: bolt.Focus, is_tall:
   stage = Stage.new(town, size % 40 + 1, false)
   _ = light_at(stage.paint_flash(bolt.grow(town, focus, edit rng).channel), stage.view, Vec2.zero())
 }
+
+// Says whether the two ends of `other` are on opposite sides of the line through `stroke`.
+fn separates(stroke: strokes.Stroke, other: strokes.Stroke) -> Bool {
+  along = stroke.to - stroke.from
+  along.cross(other.from - stroke.from) * along.cross(other.to - stroke.from) < 0.0
+}
+
+test "lines that are drawn off the grid still never cross" {
+  channel = grow(each(1..20))
+  view = View.new(village().skyline.grid, 240)
+  lines = strokes.of_channel(channel, brightness.levels(channel, 0), view)
+  for index, line in lines {
+    expect not lines[..index].any(other => separates(line, other) and separates(other, line))
+  }
+}

@@ -19,8 +19,23 @@ expect_text() {
   grep -qF -- "$2" "$1" || { echo "expected '$2' in $1, but got: $(cat "$1")"; exit 1; }
 }
 
-expect_exit 0 "$PROGRAM" "$scene"
+# The sample scene at the default sizes gives four bolts of five frames each, and their tally.
+expect_exit 0 "$PROGRAM" "$scene" --out storm
 expect_text out 'Town hall rod'
+cmp out storm/tally.txt
+[ "$(ls storm/bolt-00[1-4]-[1-4]-leader.ppm storm/bolt-00[1-4]-5-flash.ppm | wc -l)" -eq 20 ]
+[ "$(head -n 2 storm/bolt-001-5-flash.ppm | tail -n 1)" = '1280 720' ]
+[ "$(wc -c < storm/bolt-001-5-flash.ppm)" -eq $((16 + 1280 * 720 * 3)) ]
+
+# A bolt that grew beside others, on several cores, is the same when it's grown alone.
+expect_exit 0 "$PROGRAM" "$scene" --first 3 --bolts 1 --out again
+cmp storm/bolt-003-5-flash.ppm again/bolt-003-5-flash.ppm
+
+# The finest grid and the largest picture, on a narrow backdrop so that they take only seconds.
+printf 'backdrop 8 4096\ncloud 0,4096\n' > strip
+expect_exit 0 "$PROGRAM" strip --grid 4096 --size 16384 --focus 8 --bolts 1 --out largest
+expect_text out 'open ground  ground        1  1'
+[ "$(head -n 2 largest/bolt-001-5-flash.ppm | tail -n 1)" = '32 16384' ]
 
 expect_exit 2 "$PROGRAM" missing
 expect_text err 'no such file or folder'
