@@ -1,6 +1,5 @@
 // Paints one frame of a bolt, as a PPM file.
-import arrays
-import shading { Rgb, exp, rgb, sqrt }
+import shading { exp, rgb, sqrt }
 import ./brightness { full }
 import ./channel { Channel }
 import ./frames { Frame }
@@ -27,11 +26,9 @@ fn blend(behind: u8, peak: u8, level: u8) -> u8 {
   base + u8(Int(peak - base) * Int(level) / full)
 }
 
-// Turns light into a pixel's values, as film would. The grain, from 0 to 1, hides banding.
-fn develop(light: Rgb, grain: F32) -> [u8; 3] {
-  arrays.map([light.r, light.g, light.b], amount => {
-    u8((255.0 * sqrt(1.0 - exp(-amount)) + grain).to_int_clamped(0, 255))
-  })
+// Turns light into one of a pixel's values, as film would. The grain, from 0 to 1, hides banding.
+fn develop(light: F32, grain: F32) -> u8 {
+  u8((255.0 * sqrt(1.0 - exp(-light)) + grain).to_int_clamped(0, 255))
 }
 
 // What all of a run's pictures share. With `is_bolt_only`, the skyline still hides the glow behind
@@ -60,9 +57,9 @@ pub fn Stage.paint(self, channel: Channel, frame: Frame) -> List<u8> {
       var light =
         glow_color * (exposure.glow * glow.at(pixel_center(x, y)) * @scenery.openness(x, y))
       if not @is_bolt_only { light += @scenery.light(x, y, exposure.glow) }
-      behind = develop(light, shading.random(at))
-      for color in 0..3 {
-        row[3 * x + color] = blend(behind[color], exposure.peak[color], levels[at])
+      grain = shading.random(at)
+      for color, amount in [light.r, light.g, light.b] {
+        row[3 * x + color] = blend(develop(amount, grain), exposure.peak[color], levels[at])
       }
     }
   })
