@@ -15,3 +15,23 @@
 5. The field picks the strike point: a stronger pull is likelier to be followed, and nothing aims
    the bolt.
 6. The same scene, options and seed give the same bolts again, so a good one is never lost.
+
+## Other rules that a user would notice
+- Measurements move to the nearest point of the grid, and the skyline is drawn from those points.
+  A picture's shape is the grid's, so it can be off the backdrop's by up to half a step.
+- A bolt touches an object once it's one step away, straight or diagonally, and then jumps to it.
+  If it's next to several, the pull picks one by chance.
+- Where objects overlap, a point belongs to the shortest that reaches it, and in a tie to the one
+  listed first. An object that others hide completely keeps its row, with no strikes.
+- Anything that reaches off the backdrop is refused, as is a starting place inside an object.
+- The cloud is a sheet along the top of the backdrop, wherever the starting place is. Each bolt
+  grows in a fresh field, and is unaffected by the others.
+- The whole grid is solved after every eighth step, and the patch around the new point after the
+  steps between.
+- The leading frames show the spark as it really grew. The channel that will reach the ground is
+  already the brightest in them.
+- The clouds and the lit windows are decoration, and are the same for every bolt of a scene.
+- A run replaces files of the same name in its folder, and leaves other runs' pictures there. It
+  removes the old tally first and saves the new one last, so a run that fails leaves none.
+- The spec gives no limits. `--grid` stops at 4,096, where a bolt takes hours, `--size` at 16,384,
+  where a picture takes up to a gigabyte, and `--leaders` at 65,535.
