@@ -31,6 +31,16 @@ cmp out storm/tally.txt
 expect_exit 0 "$PROGRAM" "$scene" --first 3 --bolts 1 --out again
 cmp storm/bolt-003-5-flash.ppm again/bolt-003-5-flash.ppm
 
+# These are the bolts that the defaults have always given, and that README.md shows. If they change,
+# a designer loses every bolt that she has noted by its number.
+expect_text storm/tally.txt "St Anne's spire   spire         2  1 3"
+expect_text storm/tally.txt 'Cottages          roof          1  4'
+expect_text storm/tally.txt 'Town hall rod     rod           1  2'
+expect_exit 0 "$PROGRAM" "$scene" --bolt-only --leaders 0 --out cues
+cmp out storm/tally.txt
+cat cues/bolt-00[1-4]-1-flash.ppm | cksum > checksum
+expect_text checksum '3475259789 11059264'
+
 # The finest grid and the largest picture, on a narrow backdrop so that they take only seconds.
 printf 'backdrop 8 4096\ncloud 0,4096\n' > strip
 expect_exit 0 "$PROGRAM" strip --grid 4096 --size 16384 --focus 8 --bolts 1 --out largest
