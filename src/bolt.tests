@@ -77,6 +77,16 @@ test "a step's chance goes with a power of its pull" {
   expect (F64(slants) / 10_000.0).is_near(odds / (1.0 + odds), 0.015)
 }
 
+test "a higher focus makes a leaner bolt" {
+  town = scene.parse("backdrop 16 16\ncloud 8,15", 16)
+  var rng = random.new(1)
+  [bushy, middling, lean] = [1.0, 2.0, 8.0].map(focus => {
+    List.filled_by(10, _ => grow(town, focus, edit rng).channel.nodes.size).sum()
+  }) else panic("three")
+
+  expect bushy > middling > lean
+}
+
 test "a seed repeats its bolt, and another gives another" {
   town = scene.parse("backdrop 16 16\ncloud 8,15", 16)
   [first, again, other] = [1, 1, 2].map(seed => {

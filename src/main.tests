@@ -161,3 +161,28 @@ test "larger bolts keep every step, in order" {
   steps = nodes.map(node => "{node.at.x},{node.at.y} from {node.parent}").join("\n")
   expect (nodes.size, Int(crc.crc32(0, steps))) == (node_count, checksum)
 }
+
+test "each option that shapes a bolt reaches its growth, and the others don't" with scenarios {
+  (options, steps, seed, focus) = each(
+    ("--grid 16", 16, 1, 1.8),
+    ("--grid 16 --focus 1", 16, 1, 1.0),
+    ("--grid 16 --focus 8", 16, 1, 8.0),
+    ("--grid 16 --seed 5", 16, 5, 1.8),
+    ("--grid 20", 20, 1, 1.8),
+  )
+  (looks, size, is_bolt_only) = each(("--size 32", 32, false), ("--size 48 --bolt-only", 48, true))
+  town = scene.parse(village, steps)
+  stage = Stage.new(town, size, is_bolt_only)
+  var rng = random.stream(seed, 3)
+  channel = bolt.grow(town, focus, edit rng).channel
+  with_tool(() => {
+    expect run_command("village {options} {looks} --first 3 -n 1 --leaders 2 -o out").exit_code == 0
+    for (name, frame) in [
+      ("1-leader", frames.leader(channel, 1, 2)),
+      ("2-leader", frames.leader(channel, 2, 2)),
+      ("3-flash", frames.flash(channel)),
+    ] {
+      expect saved("out/bolt-003-{name}.ppm") == stage.paint(channel, frame)
+    }
+  })
+}
