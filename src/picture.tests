@@ -1,6 +1,7 @@
 import random
 import shading { Vec2 }
 import ./bolt
+import ./grid { Point }
 
 fn village() -> Scene {
   scene.parse("backdrop 24 18\ncloud 12,17\nroof Barn: 2,4 9,4\nrod Pole: 20,5", 24)
@@ -82,10 +83,96 @@ fn separates(stroke: strokes.Stroke, other: strokes.Stroke) -> Bool {
 }
 
 test "lines that are drawn off the grid still never cross" {
-  channel = grow(each(1..20))
-  view = View.new(village().skyline.grid, 240)
+  town = if each(false, true) { scene.parse("backdrop 2 24\ncloud 0,24", 24) } else { village() }
+  var rng = random.new(each(1..20))
+  channel = bolt.grow(town, 1.5, edit rng).channel
+  view = View.new(town.skyline.grid, 240)
   lines = strokes.of_channel(channel, brightness.levels(channel, 0), view)
   for index, line in lines {
     expect not lines[..index].any(other => separates(line, other) and separates(other, line))
   }
+}
+
+// Reads back where the pixels with at least this much light are.
+fn pixels_with(least_light: Int, file: [u8], view: View) -> Set<(Int, Int)> {
+  values = file.last_items(3 * view.width * view.height)
+  var found = Set<(Int, Int)>()
+  for at in 0..view.width * view.height {
+    light = Int(values[3 * at]) + values[3 * at + 1] + values[3 * at + 2]
+    if light >= least_light { found.add((at % view.width, at / view.width)) }
+  }
+
+  found
+}
+
+// Pixels that share a side or a corner are in the same piece.
+fn count_pieces(take pixels: Set<(Int, Int)>) -> Int {
+  var pieces = 0
+  for first in pixels.keys() {
+    if not pixels.has(first) { continue }
+    pieces += 1
+    var waiting: List<(Int, Int)> = [first]
+    while waiting.pop() is some((x, y)) {
+      if not pixels.has((x, y)) { continue }
+      _ = pixels.swap_remove((x, y))
+      for near in 0..9 { waiting.push((x - 1 + near % 3, y - 1 + near / 3)) }
+    }
+  }
+
+  pieces
+}
+
+expect count_pieces(Set.of([(0, 0), (1, 1), (3, 1), (3, 2), (0, 3)])) == 3
+
+// Says whether one of the pixels is within a pixel and a quarter of a step of the point.
+fn reaches(pixels: Set<(Int, Int)>, point: Point, view: View) -> Bool {
+  slack = view.step() * 0.25 + 1.0
+  pixels.any(((x, y)) => {
+    offset = pixel_center(x, y) - view.place(point)
+    offset.x.abs() <= slack.x and offset.y.abs() <= slack.y
+  })
+}
+
+fn Stage.expect_one_piece(self, channel: Channel, frame: Frame) {
+  peak = frame.exposure.peak.sum(value => Int(value))
+  main = pixels_with(peak, @paint(channel, frame), @view)
+  expect count_pieces(main) == min(frame.links, 1)
+  if frame.links == 0 { return }
+  expect reaches(main, channel.nodes[0].at, @view)
+  expect reaches(main, channel.nodes[frame.links].at, @view)
+
+  // The glow would cover a gap in a side branch, so it's turned off.
+  bare = Frame { ..frame, exposure: frames.Exposure { ..frame.exposure, glow: 0.0 } }
+  lit = pixels_with(1, @paint(channel, bare), @view)
+  expect count_pieces(lit) == 1
+  expect channel.nodes[..frame.links + 1].all(node => reaches(lit, node.at, @view))
+}
+
+test "a bolt that runs along the backdrop's edge is in one piece" {
+  set_time_limit(120s)
+  town = scene.parse("backdrop 160 90\ncloud 0,85", 40)
+  var rng = random.stream(1, each(2..=5))
+  channel = bolt.grow(town, 1.8, edit rng).channel
+  Stage.new(town, 320, true).expect_one_piece(channel, frames.flash(channel))
+}
+
+type Side = Int where 2 <= it <= 6
+type TestSize = Int where 1 <= it <= 128
+
+// On grids this small, most bolts meet an edge, and a step can be many pixels or less than one.
+test "every frame shows the bolt in one piece, from the cloud onward" (
+  sides: (Side, Side),
+  start: (u8, u8),
+  size: TestSize,
+  seed: u8,
+  is_flash: Bool,
+) {
+  set_time_limit(120s)
+  (width, height) = sides
+  (x, y) = (start.0 % (width + 1), height - start.1 % height)
+  town = scene.parse("backdrop {width} {height}\ncloud {x},{y}", max(width, height))
+  var rng = random.new(seed)
+  channel = bolt.grow(town, 1.0, edit rng).channel
+  frame = if is_flash { frames.flash(channel) } else { frames.leader(channel, seed % 3 + 1, 3) }
+  Stage.new(town, size, true).expect_one_piece(channel, frame)
 }

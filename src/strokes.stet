@@ -22,11 +22,17 @@ fn jitter(point: Point) -> Vec2 {
   (vec2(shading.random(seed), shading.random(seed + 1)) - 0.5) * (2.0 * max_jitter)
 }
 
+// A node on the backdrop's edge isn't moved past it, or the bolt would leave the picture there.
+fn drawn_place(point: Point, view: View) -> Vec2 {
+  place = view.place(point) + jitter(point) * view.step()
+  vec2(place.x.clamp(0.0, F32(view.width)), place.y.clamp(0.0, F32(view.height)))
+}
+
 // Returns a stroke for each node after the root, in the order that they were lit.
 pub fn of_channel(channel: Channel, levels: [Level], view: View) -> List<Stroke> {
   require levels.size == channel.nodes.size
 
-  var places = channel.nodes.map(node => view.place(node.at) + jitter(node.at) * view.step())
+  var places = channel.nodes.map(node => drawn_place(node.at, view))
   places[channel.tip()] = view.place(channel.nodes[channel.tip()].at)  // The contact is exact.
   List.filled_by(channel.tip(), before => {
     index = before + 1
