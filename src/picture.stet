@@ -41,6 +41,16 @@ pub fn Stage.new(scene: Scene, size: Pixels, is_bolt_only: Bool) -> Stage {
 }
 
 pub fn Stage.paint(self, channel: Channel, frame: Frame) -> List<u8> {
+  // It draws the frame's links and no others, with those of the main channel brightest.
+  claim strokes.draw.calls.size == 1
+  claim before strokes.draw(drawn, _) {
+    drawn.size == frame.links and every index, stroke in drawn {
+      (stroke.level == full) == brightness.leads_through(channel.nodes, channel.tip(), index + 1)
+    }
+  }
+
+  claim before haze.glow(glowing, _, _) { strokes.draw(glowing, _) called }
+
   (view, exposure) = (@view, frame.exposure)
   all_lines = strokes.of_channel(channel, brightness.levels(channel, exposure.branch_limit), view)
   lines = all_lines[..frame.links]

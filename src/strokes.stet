@@ -23,17 +23,31 @@ fn jitter(point: Point) -> Vec2 {
 }
 
 // A node on the backdrop's edge isn't moved past it, or the bolt would leave the picture there.
-fn drawn_place(point: Point, view: View) -> Vec2 {
-  place = view.place(point) + jitter(point) * view.step()
+fn drawn_place(point: Point, offset: Vec2, view: View) -> Vec2 {
+  require offset.x.abs() <= 1.0, offset.y.abs() <= 1.0
+  claim view.shows(result)
+
+  place = view.place(point) + offset * view.step()
   vec2(place.x.clamp(0.0, F32(view.width)), place.y.clamp(0.0, F32(view.height)))
 }
 
 // Returns a stroke for each node after the root, in the order that they were lit.
 pub fn of_channel(channel: Channel, levels: [Level], view: View) -> List<Stroke> {
   require levels.size == channel.nodes.size
+  claim result.size == channel.nodes.size - 1
+  claim every index, stroke in result { stroke.level == levels[index + 1] }
 
-  var places = channel.nodes.map(node => drawn_place(node.at, view))
-  places[channel.tip()] = view.place(channel.nodes[channel.tip()].at)  // The contact is exact.
+  // Each stroke begins just where its parent's ends, or where the bolt's first one begins.
+  claim every index, stroke in result {
+    parent = channel.nodes[index + 1].parent
+    identical(stroke.from, if parent == 0 { result[0].from } else { result[parent - 1].to })
+  }
+
+  claim every stroke in result { view.shows(stroke.from) and view.shows(stroke.to) }
+
+  var places = channel.nodes.map(node => drawn_place(node.at, jitter(node.at), view))
+  contact = channel.nodes[channel.tip()].at
+  places[channel.tip()] = drawn_place(contact, Vec2.zero(), view)  // The contact is exact.
   List.filled_by(channel.tip(), before => {
     index = before + 1
     Stroke { from: places[channel.nodes[index].parent], to: places[index], level: levels[index] }

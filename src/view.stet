@@ -28,6 +28,10 @@ pub fn View.place(self, point: Point) -> Vec2 {
   vec2(F32(point.x), F32(@grid.height - point.y)) * @step()
 }
 
+pub spec fn View.shows(self, place: Vec2) -> Bool {
+  0.0 <= place.x <= F32(@width) and 0.0 <= place.y <= F32(@height)
+}
+
 pub fn pixel_center(x: Int, y: Int) -> Vec2 { vec2(F32(x) + 0.5, F32(y) + 0.5) }
 
 expect View.new(Grid { width: 32, height: 18 }, 1920).height == 1080
