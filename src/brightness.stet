@@ -24,6 +24,8 @@ pub fn main_channel(channel: Channel) -> List<Size> {
     result.has(index) == leads_through(channel.nodes, channel.tip(), index)
   }
 
+  claim result[0] == channel.tip() and every step in 1..result.size { result[step] < channel.tip() }
+
   var at = channel.tip(), path: List<Size> = [at]
   while at > 0 {
     invariant at < channel.nodes.size and path.has(at) and every index in path { index >= at }

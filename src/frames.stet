@@ -26,6 +26,12 @@ pub fn flash(channel: Channel) -> Frame {
 pub fn leader(channel: Channel, number: u16, count: u16) -> Frame {
   require 1 <= number <= count, channel.nodes.size >= 2
 
+  // The last link is the one to the contact, so it's never shown.
+  claim result.links < channel.nodes.size - 1
+
+  // The newest link is on the main channel, so no side branch is ever shown without it.
+  claim brightness.leads_through(channel.nodes, channel.tip(), result.links)
+
   path = brightness.main_channel(channel)
   advanced = (path.size - 1) * 3 * Int(number) / (3 * Int(count) + 1)
   Frame { links: path[path.size - 1 - advanced], exposure: leading }

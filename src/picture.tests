@@ -133,6 +133,10 @@ fn reaches(pixels: Set<(Int, Int)>, point: Point, view: View) -> Bool {
   })
 }
 
+fn without_glow(frame: Frame) -> Frame {
+  Frame { ..frame, exposure: frames.Exposure { ..frame.exposure, glow: 0.0 } }
+}
+
 fn Stage.expect_one_piece(self, channel: Channel, frame: Frame) {
   peak = frame.exposure.peak.sum(value => Int(value))
   main = pixels_with(peak, @paint(channel, frame), @view)
@@ -142,8 +146,7 @@ fn Stage.expect_one_piece(self, channel: Channel, frame: Frame) {
   expect reaches(main, channel.nodes[frame.links].at, @view)
 
   // The glow would cover a gap in a side branch, so it's turned off.
-  bare = Frame { ..frame, exposure: frames.Exposure { ..frame.exposure, glow: 0.0 } }
-  lit = pixels_with(1, @paint(channel, bare), @view)
+  lit = pixels_with(1, @paint(channel, without_glow(frame)), @view)
   expect count_pieces(lit) == 1
   expect channel.nodes[..frame.links + 1].all(node => reaches(lit, node.at, @view))
 }
@@ -175,4 +178,14 @@ test "every frame shows the bolt in one piece, from the cloud onward" (
   channel = bolt.grow(town, 1.0, edit rng).channel
   frame = if is_flash { frames.flash(channel) } else { frames.leader(channel, seed % 3 + 1, 3) }
   Stage.new(town, size, true).expect_one_piece(channel, frame)
+}
+
+test "the contact is dark in the last leading frame, and white in the flash" {
+  channel = grow(each(1..4))
+  count: u16 = each(1, 4, 65_535)
+  stage = Stage.new(village(), 144, true)
+  contact = stage.view.place(channel.nodes[channel.tip()].at)
+  bare = without_glow(frames.leader(channel, count, count))
+  expect light_at(stage.paint(channel, bare), stage.view, contact) == 0
+  expect light_at(stage.paint_flash(channel), stage.view, contact) == 765
 }
