@@ -88,3 +88,23 @@ test "a damaged file gives a scene or a mistake" (position: u16, new_byte: u8?) 
   if new_byte is some(byte) { bytes[index] = byte } else { bytes.truncate(index) }
   _ = parse(bytes.utf8_lossy(), 40) catch _ { return }
 }
+
+type Centimeters = Int where 0 <= it <= 200
+type Spot = (Centimeters, Centimeters)
+
+// A step of the grid is 25 cm, so no whole number is halfway between two points.
+test "every measurement goes to its nearest point" (roof: (Spot, Spot, Spot), rod: Spot) {
+  corners = [roof.0, roof.1, roof.2].sorted_by(spot => spot.0)
+  scene = parse(
+    """
+      backdrop 200 250
+      roof A: {corners.map(((x, y)) => "{x},{y}").join(" ")}
+      rod B: {rod.0},{rod.1}
+      cloud {rod.1},250
+      """,
+    10,
+  )
+  nearest = (corners + [rod]).map(((x, y)) => ((x + 12) / 25, (y + 12) / 25))
+  expect scene.skyline.objects[0].corners() + scene.skyline.objects[1].corners() == nearest
+  expect scene.start == Point { x: (rod.1 + 12) / 25, y: 10 }
+}

@@ -28,3 +28,33 @@ test "of two roofs that meet at one height, the first has the shared point" {
   ])
   expect [4, 5, 6].map(x => skyline.name_at(x, 4)) == ["west", "west", "east"]
 }
+
+test "an object that's hidden inside another has no point that a bolt can reach" {
+  var built: List<Object> = [
+    object("hall", :roof, [(1, 5), (5, 7), (9, 5)]),
+    object("shed", :roof, [(2, 2), (8, 4)]),
+    object("rod", :rod, [(5, 5)]),
+  ]
+  if each(false, true) { built.reverse() }
+  skyline = Skyline.new(Grid { width: 10, height: 10 }, built)
+  var reachable = Set<Text>()
+  for x in 0..=10 {
+    for y in skyline.top(x) + 1..=10 {
+      for near in skyline.grid.neighbors(Point { x, y }) {
+        reachable.add(skyline.name_at(near.x, near.y))
+      }
+    }
+  }
+
+  expect reachable == Set.of(["air", "hall", "open ground"])
+}
+
+// NOTES.md asks whether this is wanted.
+test "where a spire is one point wide, a shorter rod inside it has its sides" {
+  skyline = Skyline.new(Grid { width: 10, height: 10 }, [
+    object("spire", :spire, [(3, 1), (5, 9), (7, 1)]),
+    object("rod", :rod, [(5, 8)]),
+  ])
+  expect [4, 5, 6].map(x => skyline.name_at(x, 8)) == ["air", "rod", "air"]
+  expect skyline.name_at(5, 9) == "spire"
+}
