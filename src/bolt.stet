@@ -1,6 +1,6 @@
 // Grows a spark from the cloud to the ground, by the dielectric breakdown model.
 import random { Rng }
-import ./channel { Channel, Node }
+import ./channel { Channel, Node, point_count, size_is_bounded }
 import ./field { Field }
 import ./grid { Point }
 import ./scene { Scene }
@@ -35,6 +35,8 @@ fn choose(steps: [Node], channel: Channel, field: Field, focus: Focus, edit rng:
 }
 
 pub fn grow(scene: Scene, focus: Focus, edit rng: Rng) -> Bolt {
+  claim terminates
+
   spec nodes = result.channel.nodes
   claim nodes[0].at == scene.start
 
@@ -49,12 +51,14 @@ pub fn grow(scene: Scene, focus: Focus, edit rng: Rng) -> Bolt {
   var channel = Channel.new(scene.start), field = Field.new(skyline, scene.start)
   var frontier = List<Node>()
   loop {
+    decreases point_count - channel.nodes.size
     invariant every node in channel.nodes { not skyline.is_grounded(node.at) }
     invariant every step in frontier { not skyline.is_grounded(step.at) }
     invariant every index in 0..channel.nodes.size - 1 {
       not touches_skyline(skyline, channel.nodes[index].at)
     }
 
+    proof size_is_bounded(channel)
     tip = channel.tip()
     around = skyline.grid.neighbors(channel.nodes[tip].at)
     if around.any(at => skyline.is_grounded(at)) {
@@ -69,6 +73,8 @@ pub fn grow(scene: Scene, focus: Focus, edit rng: Rng) -> Bolt {
     // A step may have been blocked since it was listed, and then another is drawn.
     frontier.extend(around.map(at => Node { at, parent: tip }))
     loop {
+      decreases frontier.size
+
       step = frontier.swap_remove(choose(frontier, channel, field, focus, edit rng))
       if channel.extend(step) {
         field.conduct(step.at)

@@ -27,6 +27,20 @@ spec fn links_cross(nodes: [Node], first: Int, second: Int) -> Bool {
   a.x + b.x == c.x + d.x and a.y + b.y == c.y + d.y
 }
 
+pub const point_count = (grid.max_steps + 1) * (grid.max_steps + 1)
+
+// No point is lit twice, so a channel can't grow for ever.
+pub proof fn size_is_bounded(channel: Channel) {
+  claim channel.nodes.size <= point_count
+
+  pigeonhole_in_range(
+    channel.nodes,
+    node => node.at.y * (grid.max_steps + 1) + node.at.x,
+    0,
+    point_count,
+  )
+}
+
 pub fn Channel.new(start: Point) -> Channel {
   claim result.nodes == [Node { at: start, parent: 0 }]
 

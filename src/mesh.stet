@@ -99,6 +99,8 @@ fn Mesh.relax(self, fed: [F64], edit voltage: [F64], color: Int) {
 // Returns rough voltages, from one multigrid cycle. It relaxes the colors in the opposite order
 // on the way out, since conjugate gradients needs a symmetric estimate.
 fn Mesh.estimate(self, fed: [F64], coarser: [Mesh]) -> List<F64> {
+  decreases coarser.size
+
   var voltage = @zeros()
   @relax(fed, edit voltage, 0)
   @relax(fed, edit voltage, 1)
@@ -128,7 +130,12 @@ fn Mesh.estimate(self, fed: [F64], coarser: [Mesh]) -> List<F64> {
 
 fn Mesh.coarser_meshes(self) -> List<Mesh> {
   var meshes: List<Mesh> = [@merged()]
-  while meshes.last() is some(last) and last.columns * last.rows > 1 { meshes.push(last.merged()) }
+  while meshes.last() is some(last) and last.columns * last.rows > 1 {
+    decreases meshes[meshes.size - 1].columns + meshes[meshes.size - 1].rows
+
+    meshes.push(last.merged())
+  }
+
   meshes
 }
 
@@ -137,7 +144,9 @@ fn Mesh.coarser_meshes(self) -> List<Mesh> {
 pub fn Mesh.add_response(self, take fed: List<F64>, edit voltage: [F64], tolerance: F64) {
   coarser = @coarser_meshes()
   var direction = @zeros(), drawn = @zeros(), previous_power = 1.0
-  loop {
+
+  // A few rounds are usual. Without rounding errors, one for each node would give the exact answer.
+  for _ in 0..@total.size {
     error = @estimate(fed, coarser)
     if error.all(value => value.abs() <= tolerance) { return }
 
@@ -154,4 +163,6 @@ pub fn Mesh.add_response(self, take fed: List<F64>, edit voltage: [F64], toleran
 
     previous_power = power
   }
+
+  panic("the voltages didn't settle")
 }
