@@ -1,6 +1,6 @@
 // Grows a spark from the cloud to the ground, by the dielectric breakdown model.
 import random { Rng }
-import ./channel { Channel, Node, point_count, size_is_bounded }
+import ./channel { Channel, Node, is_open, point_count, size_is_bounded }
 import ./field { Field }
 import ./grid { Point }
 import ./scene { Scene }
@@ -15,6 +15,44 @@ pub data Bolt { channel: Channel, struck: Size }
 spec fn touches_skyline(skyline: Skyline, point: Point) -> Bool {
   any near: Point {
     skyline.grid.has(near) and near.is_next_to(point) and skyline.is_grounded(near)
+  }
+}
+
+// Says whether `steps` has every open step from the first `count` nodes.
+spec fn offers_all(steps: [Node], nodes: [Node], count: Int, skyline: Skyline) -> Bool {
+  every parent in 0..count {
+    every at: Point {
+      if skyline.grid.has(at)
+          and at.is_next_to(nodes[parent].at)
+          and is_open(nodes, nodes[parent].at, at) {
+        steps.has(Node { at, parent })
+      }
+    }
+  }
+}
+
+// Lighting a point opens no step from the earlier nodes, and closes those that lead to it.
+proof fn still_offers_all(steps: [Node], kept: [Node], nodes: [Node], lit: Node, skyline: Skyline) {
+  require offers_all(steps, nodes, nodes.size, skyline)
+  require every step in steps { step.at == lit.at or kept.has(step) }
+  claim offers_all(kept, nodes + [lit], nodes.size, skyline)
+
+  prove every point: Point {
+    channel.is_lit(nodes + [lit], point) == (channel.is_lit(nodes, point) or point == lit.at)
+  }
+}
+
+// The step straight down from the lowest point is always open.
+proof fn has_a_way_down(steps: [Node], nodes: [Node], skyline: Skyline) {
+  require nodes.size > 0, offers_all(steps, nodes, nodes.size, skyline)
+  require every node in nodes { skyline.grid.has(node.at) and node.at.y > 0 }
+  claim steps.size > 0
+
+  if nodes.find_min_by(node => node.at.y) is some(lowest) {
+    below = Point { x: nodes[lowest].at.x, y: nodes[lowest].at.y - 1 }
+    prove not channel.is_lit(nodes, below)
+    prove is_open(nodes, nodes[lowest].at, below)
+    prove steps.has(Node { at: below, parent: lowest })
   }
 }
 
@@ -47,6 +85,15 @@ pub fn grow(scene: Scene, focus: Focus, edit rng: Rng) -> Bolt {
   // It ends at the first chance: only the last point in the air is next to anything grounded.
   claim every index in 0..nodes.size - 2 { not touches_skyline(scene.skyline, nodes[index].at) }
 
+  // Nothing aims it: until it touches, each draw is among all the open steps from every lit point.
+  claim before choose(steps, so_far, _, _, _) {
+    touches_skyline(scene.skyline, so_far.nodes[so_far.nodes.size - 1].at)
+      or offers_all(steps, so_far.nodes, so_far.nodes.size, scene.skyline)
+  }
+
+  // It never boxes itself in.
+  claim before choose(steps, _, _, _, _) { not steps.is_empty() }
+
   skyline = scene.skyline
   var channel = Channel.new(scene.start), field = Field.new(skyline, scene.start)
   var frontier = List<Node>()
@@ -58,12 +105,19 @@ pub fn grow(scene: Scene, focus: Focus, edit rng: Rng) -> Bolt {
       not touches_skyline(skyline, channel.nodes[index].at)
     }
 
+    invariant every node in channel.nodes { skyline.grid.has(node.at) }
+    invariant every step in frontier { skyline.grid.has(step.at) }
+    invariant offers_all(frontier, channel.nodes, channel.nodes.size - 1, skyline)
+
     proof size_is_bounded(channel)
     tip = channel.tip()
     around = skyline.grid.neighbors(channel.nodes[tip].at)
     if around.any(at => skyline.is_grounded(at)) {
       contacts = around.filter(at => skyline.is_grounded(at)).map(at => Node { at, parent: tip })
       contact = contacts[choose(contacts, channel, field, focus, edit rng)]
+
+      // So the panic below can't happen.
+      prove is_open(channel.nodes, channel.nodes[tip].at, contact.at)
       if not channel.extend(contact) { panic("only the tip is next to the skyline") }
       return Bolt { channel, struck: skyline.owner(contact.at) else panic("it's grounded") }
     }
@@ -72,13 +126,21 @@ pub fn grow(scene: Scene, focus: Focus, edit rng: Rng) -> Bolt {
 
     // A step may have been blocked since it was listed, and then another is drawn.
     frontier.extend(around.map(at => Node { at, parent: tip }))
+    spec before = channel.nodes
     loop {
       decreases frontier.size
+      invariant channel.nodes == before
+      invariant every step in frontier { skyline.grid.has(step.at) }
+      invariant every step in frontier { not skyline.is_grounded(step.at) }
+      invariant offers_all(frontier, channel.nodes, channel.nodes.size, skyline)
 
+      proof has_a_way_down(frontier, channel.nodes, skyline)
+      spec offered = frontier
       step = frontier.swap_remove(choose(frontier, channel, field, focus, edit rng))
       if channel.extend(step) {
         field.conduct(step.at)
         frontier.retain(other => other.at != step.at)
+        proof still_offers_all(offered, frontier, before, step, skyline)
         break
       }
     }

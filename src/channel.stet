@@ -19,6 +19,18 @@ pub type Channel { pub readonly nodes: List<Node>, lit: Set<Point> }
     every earlier in 1..index { not links_cross(@nodes, earlier, index) }
   }
   claim every node in @nodes { @lit.has(node.at) }
+  claim every point in @lit { is_lit(@nodes, point) }
+
+pub spec fn is_lit(nodes: [Node], point: Point) -> Bool {
+  any node in nodes { node.at == point }
+}
+
+// Says whether a step leads to a dark point, and doesn't squeeze between two lit ones.
+pub spec fn is_open(nodes: [Node], from: Point, to: Point) -> Bool {
+  not is_lit(nodes, to)
+    and not (is_lit(nodes, Point { x: from.x, y: to.y })
+      and is_lit(nodes, Point { x: to.x, y: from.y }))
+}
 
 // Links that are one step long can only cross at their midpoints.
 spec fn links_cross(nodes: [Node], first: Int, second: Int) -> Bool {
@@ -55,6 +67,7 @@ pub fn Channel.tip(self) -> Size { @nodes.size - 1 }
 // Lights a node, unless its point is lit already or it would squeeze between two that are.
 pub fn Channel.extend(edit self, node: Node) -> Bool {
   require node.parent < @nodes.size and node.at.is_next_to(@nodes[node.parent].at)
+  claim result == is_open(old @nodes, (old @nodes)[node.parent].at, node.at)
   claim @nodes == if result { old @nodes + [node] } else { old @nodes }
 
   from = @nodes[node.parent].at

@@ -53,6 +53,9 @@ pub fn Object.covers(self, point: Point) -> Bool {
 }
 
 pub type Skyline { pub readonly grid: Grid, pub readonly objects: List<Object> }
+  // The whole bottom edge is grounded, so there's always something to strike.
+  claim @objects.size > 0
+    and every x in 0..=@grid.width { is_under(@objects[@objects.size - 1].outline, x, 0) }
 
 // Adds the open ground, as the last object.
 pub fn Skyline.new(grid: Grid, take built: List<Object>) -> Skyline {
