@@ -52,11 +52,18 @@ fn read_scene(options: Options) -> Scene {
 }
 
 // Each bolt has random numbers of its own, so it's the same whichever others are grown with it.
+fn numbered_bolt(town: Scene, focus: Focus, seed: Int, number: Int) -> Bolt {
+  var rng = random.stream(seed, number)
+  bolt.grow(town, focus, edit rng)
+}
+
 fn grow_bolts(town: Scene, focus: Focus, seed: Int, first: Int, count: Size) -> List<Bolt> {
-  parallel.filled_by(count, offset => {
-    var rng = random.stream(seed, first + offset)
-    bolt.grow(town, focus, edit rng)
-  })
+  claim result.size == count
+  claim every offset in 0..count {
+    identical(result[offset], numbered_bolt(town, focus, seed, first + offset))
+  }
+
+  parallel.filled_by(count, offset => numbered_bolt(town, focus, seed, first + offset))
 }
 
 // Where a run saves, and how it paints.
@@ -92,6 +99,51 @@ fn Output.save_pictures(self, number: Int, channel: Channel) {
   }
 }
 
+// Grows the run's bolts, and saves their pictures if there's an output.
+fn run_storm(town: Scene, options: Options, output: Output?) -> Tally {
+  // Each of the run's bolts is in the row of the object that it struck, and nothing else is listed.
+  claim if succeeds { result.rows.size == town.skyline.objects.size }
+  claim if succeeds {
+    every number in Int(options.first)..Int(options.first) + Int(options.bolts) {
+      result.rows[numbered_bolt(town, options.focus, options.seed, number).struck].has(number)
+    }
+  }
+
+  claim if succeeds { result.rows.sum(row => row.size) == options.bolts }
+
+  // A picture shows the bolt that was tallied under its number.
+  claim before Output.save_pictures(_, number, channel) {
+    identical(channel, numbered_bolt(town, options.focus, options.seed, number).channel)
+  }
+
+  var strikes = Tally.new(town.skyline.objects.size)
+  end = Int(options.first) + Int(options.bolts)
+  var first = Int(options.first)
+  while first < end {
+    invariant options.first <= first <= end and strikes.rows.size == town.skyline.objects.size
+    invariant strikes.rows.sum(row => row.size) == first - options.first
+    invariant every number in Int(options.first)..first {
+      strikes.rows[numbered_bolt(town, options.focus, options.seed, number).struck].has(number)
+    }
+
+    batch = grow_bolts(town, options.focus, options.seed, first, min(batch_size, end - first))
+    for offset, grown in batch {
+      invariant strikes.rows.size == town.skyline.objects.size
+      invariant strikes.rows.sum(row => row.size) == first + offset - options.first
+      invariant every number in Int(options.first)..first + offset {
+        strikes.rows[numbered_bolt(town, options.focus, options.seed, number).struck].has(number)
+      }
+
+      strikes.record(first + offset, grown.struck)
+      if output is some(folder) { folder.save_pictures(first + offset, grown.channel) }
+    }
+
+    first += batch.size
+  }
+
+  strikes
+}
+
 fn run(options: Options) {
   town = read_scene(options)
   output = options.out.map(out => Output {
@@ -103,17 +155,7 @@ fn run(options: Options) {
 
   if output is some(folder) { folder.prepare() }
 
-  var strikes = Tally.new(town.skyline.objects.size)
-  end = Int(options.first) + Int(options.bolts)
-  for first in Int(options.first)..end by batch_size {
-    batch = grow_bolts(town, options.focus, options.seed, first, min(batch_size, end - first))
-    for offset, grown in batch {
-      strikes.record(first + offset, grown.struck)
-      if output is some(folder) { folder.save_pictures(first + offset, grown.channel) }
-    }
-  }
-
-  report = strikes.report(town.skyline.objects)
+  report = run_storm(town, options, output).report(town.skyline.objects)
   if output is some(folder) { io.save(folder.path(tally_name), report) }
   io.with_stdout(add => add(report))
 }
