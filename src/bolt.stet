@@ -1,4 +1,6 @@
 // Grows a spark from the cloud to the ground, by the dielectric breakdown model.
+part proofs/bolt
+
 import random { Rng }
 import ./channel { Channel, Node, is_open, point_count, size_is_bounded }
 import ./field { Field }
@@ -28,31 +30,6 @@ spec fn offers_all(steps: [Node], nodes: [Node], count: Int, skyline: Skyline) -
         steps.has(Node { at, parent })
       }
     }
-  }
-}
-
-// Lighting a point opens no step from the earlier nodes, and closes those that lead to it.
-proof fn still_offers_all(steps: [Node], kept: [Node], nodes: [Node], lit: Node, skyline: Skyline) {
-  require offers_all(steps, nodes, nodes.size, skyline)
-  require every step in steps { step.at == lit.at or kept.has(step) }
-  claim offers_all(kept, nodes + [lit], nodes.size, skyline)
-
-  prove every point: Point {
-    channel.is_lit(nodes + [lit], point) == (channel.is_lit(nodes, point) or point == lit.at)
-  }
-}
-
-// The step straight down from the lowest point is always open.
-proof fn has_a_way_down(steps: [Node], nodes: [Node], skyline: Skyline) {
-  require nodes.size > 0, offers_all(steps, nodes, nodes.size, skyline)
-  require every node in nodes { skyline.grid.has(node.at) and node.at.y > 0 }
-  claim steps.size > 0
-
-  if nodes.find_min_by(node => node.at.y) is some(lowest) {
-    below = Point { x: nodes[lowest].at.x, y: nodes[lowest].at.y - 1 }
-    prove not channel.is_lit(nodes, below)
-    prove is_open(nodes, nodes[lowest].at, below)
-    prove steps.has(Node { at: below, parent: lowest })
   }
 }
 

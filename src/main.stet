@@ -122,13 +122,9 @@ fn run_storm(town: Scene, options: Options, output: Output?) -> Tally {
   while first < end {
     invariant options.first <= first <= end and strikes.rows.size == town.skyline.objects.size
     invariant strikes.rows.sum(row => row.size) == first - options.first
-    invariant every number in Int(options.first)..first {
-      strikes.rows[numbered_bolt(town, options.focus, options.seed, number).struck].has(number)
-    }
 
     batch = grow_bolts(town, options.focus, options.seed, first, min(batch_size, end - first))
     for offset, grown in batch {
-      invariant strikes.rows.size == town.skyline.objects.size
       invariant strikes.rows.sum(row => row.size) == first + offset - options.first
       invariant every number in Int(options.first)..first + offset {
         strikes.rows[numbered_bolt(town, options.focus, options.seed, number).struck].has(number)
