@@ -14,13 +14,17 @@
   none is made.
 
 ## Rules that must always hold
-1. Every lit branch connects back to the cloud by exactly one path.
+1. Every lit branch connects back to the cloud by exactly one path, and a picture shows the bolt in
+   one piece, even at the backdrop's edge.
 2. A bolt stops growing at the first grounded thing that it touches.
 3. Each bolt is tallied once, for the object that it touched and for no other.
 4. No side branch is drawn brighter than the main channel, in the flash or in a leading frame.
 5. The field picks the strike point: a stronger pull is likelier to be followed, and nothing aims
    the bolt.
-6. The same scene, options and seed give the same bolts again, so a good one is never lost.
+6. The same scene, options and seed give the same bolts again, so a good one is never lost. That
+   goes for later versions of the program too.
+7. A leading frame never shows the contact.
+8. Growth comes to an end.
 
 ## Other rules that a user would notice
 - Measurements move to the nearest point of the grid, and the skyline is drawn from those points.
