@@ -40,6 +40,15 @@ test "a strike on a rod isn't tallied for the roof under it" with scenarios {
   })
 }
 
+test "what's hidden inside a spire gets none of its strikes" with scenarios {
+  hidden = each("rod Hidden: 10,13", "spire Hidden: 10,13 wide 2 tall 11")
+  with_tool(() => {
+    write_file("church", "backdrop 20 20\ncloud 13,19\nspire Spire: 10,14 wide 4 tall 12\n{hidden}")
+    strikes = listed_strikes(run_command("church --grid 20 -n 10").stdout)
+    expect strikes.size == 10 and strikes.all(((_, name)) => name == "Spire")
+  })
+}
+
 test "each bolt is tallied once, for the object at its end, in any batch" with scenarios {
   town = scene.parse(village, 16)
   expected = List.filled_by(batch_size + 2, offset => {
