@@ -41,6 +41,49 @@ test "any scene's bolt is a tree that ends at its first contact" (
   }
 }
 
+// Says whether a place that's given in hundredths of a step is below one of the object's lines.
+fn is_inside(object: skyline.Object, x: Int, y: Int) -> Bool {
+  for index in 1..object.outline.size {
+    (left, right) = (object.outline[index - 1], object.outline[index])
+    (before, after) = (x - 100 * left.x, 100 * right.x - x)
+    if before >= 0 and after >= 0 and y * (right.x - left.x) < left.y * after + right.y * before {
+      return true
+    }
+  }
+
+  false
+}
+
+type Column = Int where 0 <= it <= 6
+type Height = Int where 0 <= it <= 7
+type Corner = (Column, Height)
+
+// The backdrop is so narrow that the objects mostly overlap, with slopes that cut through steps.
+test "a bolt goes through nothing else on its way to the object that it's tallied for" (
+  roofs: [[Corner; 3]; 3],
+  rod: Corner,
+  seed: u8,
+) {
+  var text = "backdrop 6 9\ncloud {seed % 7},9\nrod R: {rod.0},{rod.1}"
+  for index, corners in roofs {
+    text.add("\nroof {index}: {corners.sorted().map(((x, y)) => "{x},{y}").join(" ")}")
+  }
+
+  town = scene.parse(text, 9)
+  objects = town.skyline.objects
+  var rng = random.new(seed)
+  for _ in 0..4 {
+    bolt = grow(town, 1.0, edit rng)
+    [.., from, to] = bolt.channel.nodes.map(node => node.at) else panic("it has a link")
+    for gone in 0..100 {
+      (x, y) = (from.x * (100 - gone) + to.x * gone, from.y * (100 - gone) + to.y * gone)
+      if objects.any(object => is_inside(object, x, y)) {
+        expect is_inside(objects[bolt.struck], x, y)
+      }
+    }
+  }
+}
+
 fn strikes(text: Str, bolts: Int) -> List<Int> {
   town = scene.parse("backdrop 24 16\n{text}", 24)
   var counts = List.filled(town.skyline.objects.size, 0)
