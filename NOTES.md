@@ -4,12 +4,6 @@
 - **Does a strike on a rod count for the roof under it?** The spec asks for a tally "by rooftop",
   and also says that the object struck "alone gets the tally". Here each rod and spire has a row of
   its own, as does the open ground, and the roof under a rod gets nothing for the rod's strikes.
-- **Should an object that's just inside another take strikes?** A shared point goes to the shortest
-  object that reaches it, so that a roof keeps its strikes beside its rod. But that also lets a rod
-  within a step of a steep spire's side take strikes, though the picture shows only the spire. With
-  `backdrop 20 20`, `cloud 13,19`, `spire S: 10,14 wide 4 tall 12` and `rod R: 10,13`, at
-  `--grid 20`, the rod gets 6 bolts of 40. It's left so, since another rule would change the tallies
-  of bolts that have been noted.
 - **Is thunder wanted?** The spec names WAV as the format for any sound, but describes no sound, so
   none is made.
 
@@ -31,8 +25,10 @@
   A picture's shape is the grid's, so it can be off the backdrop's by up to half a step.
 - A bolt touches an object once it's one step away, straight or diagonally, and then jumps to it.
   If it's next to several, the pull picks one by chance.
-- Where objects overlap, a point belongs to the shortest that reaches it, and in a tie to the one
-  listed first. An object with no point next to the open air keeps its row, with no strikes.
+- Where objects overlap, the strike goes to the first outline that the jump passes through. If it
+  ends on a surface that several share, as at a rod's foot or a common wall, it goes to the shortest
+  there. A tie goes to the one listed first. An object that's hidden inside another keeps its row,
+  with no strikes.
 - Anything that reaches off the backdrop is refused, as is a starting place inside an object.
 - The cloud is a sheet along the top of the backdrop, wherever the starting place is. Each bolt
   grows in a fresh field, and is unaffected by the others.

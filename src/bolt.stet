@@ -5,6 +5,7 @@ import random { Rng }
 import ./channel { Channel, Node, is_open, point_count, size_is_bounded }
 import ./field { Field }
 import ./grid { Point }
+import ./impact { first_met }
 import ./scene { Scene }
 import ./skyline { Skyline }
 
@@ -55,8 +56,9 @@ pub fn grow(scene: Scene, focus: Focus, edit rng: Rng) -> Bolt {
   spec nodes = result.channel.nodes
   claim nodes[0].at == scene.start
 
-  // It ends on the object that it reports, and nothing else of it is grounded.
-  claim scene.skyline.owner(nodes[nodes.size - 1].at) == result.struck
+  // It reports the first object that its last link meets, and nothing else of it is grounded.
+  spec last = nodes[nodes.size - 1]
+  claim first_met(scene.skyline, nodes[last.parent].at, last.at) == result.struck
   claim every index in 0..nodes.size - 1 { not scene.skyline.is_grounded(nodes[index].at) }
 
   // It ends at the first chance: only the last point in the air is next to anything grounded.
@@ -96,7 +98,8 @@ pub fn grow(scene: Scene, focus: Focus, edit rng: Rng) -> Bolt {
       // So the panic below can't happen.
       prove is_open(channel.nodes, channel.nodes[tip].at, contact.at)
       if not channel.extend(contact) { panic("only the tip is next to the skyline") }
-      return Bolt { channel, struck: skyline.owner(contact.at) else panic("it's grounded") }
+      struck = first_met(skyline, channel.nodes[tip].at, contact.at) else panic("it's grounded")
+      return Bolt { channel, struck }
     }
 
     prove not touches_skyline(skyline, channel.nodes[tip].at)

@@ -49,7 +49,7 @@ test "an object that's hidden inside another has no point that a bolt can reach"
   expect reachable == Set.of(["air", "hall", "open ground"])
 }
 
-// NOTES.md asks whether this is wanted.
+// A bolt still meets the spire first, as impact.tests shows.
 test "where a spire is one point wide, a shorter rod inside it has its sides" {
   skyline = Skyline.new(Grid { width: 10, height: 10 }, [
     object("spire", :spire, [(3, 1), (5, 9), (7, 1)]),
