@@ -58,6 +58,11 @@ test "a mistake in an object names its line" {
     == Mistake { line: 4, problem }
 }
 
+test "a spire that's flush with the right edge is accepted" {
+  scene = parse("backdrop 12.1 9\ncloud 5,8\nspire A: 11.8,5 wide 0.6 tall 2", 121)
+  expect scene.skyline.objects[0].corners() == [(115, 30), (118, 50), (121, 30)]
+}
+
 test "a scene needs a backdrop, and a cloud in the open air" {
   expect parse("", 10) fails Mistake { line: none, problem: :bad_backdrop }
   expect parse("cloud 1,1", 10) fails Mistake { line: some(1), problem: :bad_backdrop }
