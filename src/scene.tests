@@ -31,8 +31,8 @@ test "a file from Windows is read" {
   expect parse("\u{feff}backdrop 4 4\r\ncloud\t2,3\r\n", 4).start == Point { x: 2, y: 3 }
 }
 
-fn mistake_in(text: Str) -> Mistake? {
-  _ = parse(text, 10) catch mistake { return mistake }
+fn mistake_in(text: Str, steps: Span = 10) -> Mistake? {
+  _ = parse(text, steps) catch mistake { return mistake }
   none
 }
 
@@ -112,4 +112,34 @@ test "every measurement goes to its nearest point" (roof: (Spot, Spot, Spot), ro
   nearest = (corners + [rod]).map(((x, y)) => ((x + 12) / 25, (y + 12) / 25))
   expect scene.skyline.objects[0].corners() + scene.skyline.objects[1].corners() == nearest
   expect scene.start == Point { x: (rod.1 + 12) / 25, y: 10 }
+}
+
+type Length = Int where 1 <= it <= 100_000
+type Gap = Int where -1 <= it <= 1
+type Decimals = Int where 0 <= it <= 6
+
+// The lengths are whole numbers of a small unit, so it's known exactly whether the spire fits. Each
+// gap is from one edge of the backdrop: the left, the right, the bottom and the top.
+test "in any unit, a spire is refused just when it reaches off the backdrop" (
+  half_width: Length,
+  height: Length,
+  margin: Length,
+  gaps: [Gap; 4],
+  decimals: Decimals,
+) {
+  x = gaps[0] + each(0, margin) + half_width
+  y = gaps[2] + height
+  across = x + half_width + gaps[1] + each(0, margin)
+  up = max(y + gaps[3], 1)
+  [a, b, c, d, e, f] = [across, up, x, y, 2 * half_width, height].map(
+    length => "{length}e-{decimals}"
+  ) else panic("six")
+
+  fits = x >= half_width and x + half_width <= across and height <= y <= up
+  text = "backdrop {a} {b}\nspire A: {c},{d} wide {e} tall {f}"
+  problem = mistake_in(text, grid.max_steps)?.problem
+  if problem == :too_narrow { return }  // The backdrop is refused before the spire is read.
+
+  // That there's no cloud is only noticed once the spire has been accepted.
+  expect problem == if fits { Problem.no_cloud } else { Problem.off_backdrop }
 }
