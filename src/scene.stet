@@ -30,8 +30,14 @@ data Place { x: F64, y: F64 }
 
 data Backdrop { width: F64, height: F64, grid: Grid }
 
+// A spire's right side is a sum, and rounding can take it this far past an edge that it's just on.
+const right_edge = 1.0 + 4.0 * F64.epsilon()
+
 fn Backdrop.nearest_point(self, place: Place) -> Point {
-  if not (0.0 <= place.x <= @width and 0.0 <= place.y <= @height) { fail Problem.off_backdrop }
+  if not (0.0 <= place.x and place.x / @width <= right_edge and 0.0 <= place.y <= @height) {
+    fail Problem.off_backdrop
+  }
+
   Point {
     x: nearest_step(place.x / @width, @grid.width),
     y: nearest_step(place.y / @height, @grid.height),

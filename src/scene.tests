@@ -129,7 +129,7 @@ test "in any unit, a spire is refused just when it reaches off the backdrop" (
 ) {
   x = gaps[0] + each(0, margin) + half_width
   y = gaps[2] + height
-  across = x + half_width + gaps[1] + each(0, margin)
+  across = max(x + half_width + gaps[1] + each(0, margin), 1)
   up = max(y + gaps[3], 1)
   [a, b, c, d, e, f] = [across, up, x, y, 2 * half_width, height].map(
     length => "{length}e-{decimals}"
