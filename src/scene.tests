@@ -58,6 +58,10 @@ test "a mistake in an object names its line" {
     == Mistake { line: 4, problem }
 }
 
+test "old measurements in a comment after an object aren't taken for its own" {
+  expect mistake_in("backdrop 10 10\ncloud 5,9\nroof Inn: 0,5 9,5  # before: 0,2 9,2")?.line == 3
+}
+
 test "a spire that's flush with the right edge is accepted" {
   scene = parse("backdrop 12.1 9\ncloud 5,8\nspire A: 11.8,5 wide 0.6 tall 2", 121)
   expect scene.skyline.objects[0].corners() == [(115, 30), (118, 50), (121, 30)]
