@@ -14,6 +14,7 @@ pub table Problem | message: Str {
   bad_spire       | "expected `spire NAME: X,Y wide WIDTH tall HEIGHT`, with sizes above 0"
   bad_rod         | "expected `rod NAME: X,Y`"
   bad_point       | "expected a point such as 120,45.5, with no space in it"
+  extra_text      | "a line holds just one object, and a comment needs a line of its own"
   off_backdrop    | "this reaches beyond the edge of the backdrop"
   overhang        | "a roof's points have to run from left to right"
   name_taken      | "another object has this name"
@@ -96,9 +97,18 @@ fn parse_rod(words: [Str]) -> List<Place> {
   [parse_place(tip)]
 }
 
+// Says whether the text starts as a point does, with a number and a comma that no space follows.
+fn begins_with_point(text: Str) -> Bool {
+  (x, some(y)) = (text.words().first() else "").cut(',') else return false
+  x.to_float() is not none and not y.is_empty()
+}
+
 fn parse_object(keyword: Str, rest: Str, backdrop: Backdrop) -> Object {
   (label, measurements) = rest.cut_last(':')
   name = label.trim()
+
+  // A name may have colons, but not one that a point follows, or it would swallow measurements.
+  if name.split(':').list()[1..].any(part => begins_with_point(part)) { fail Problem.extra_text }
 
   // Without a name there are no words, so that the message shows the whole form of the line.
   words: List<Str> = if measurements is some(text) and not name.is_empty() {
