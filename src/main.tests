@@ -132,6 +132,20 @@ test "each leading frame is saved before the flash, with more light than the las
   })
 }
 
+test "in a small picture, the last leading frame leaves the struck tip dark" with scenarios {
+  with_tool(() => {
+    write_file("close", "backdrop 8 8\nrod Pole: 4,4\ncloud 4,7")
+    result = run_command("close --grid 32 --size 8 -n 1 --focus 8 --leaders 9 --bolt-only -o out")
+    expect listed_strikes(result.stdout) == [(1, "Pole")]
+    [leader, flash] = ["09-leader", "10-flash"].map(name => {
+      saved("out/bolt-001-{name}.ppm").last_items(3 * 8 * 8)[3 * (4 * 8 + 4)]
+    }) else panic("two")
+
+    // The glow gives it a little light, and the channel would give it 138.
+    expect leader < 32 and flash == 255
+  })
+}
+
 // A designer keeps a bolt by noting its number. So if one of the next two tests fails, the change
 // has lost her bolts: undo it, and don't update the answers unless the owner accepts that loss.
 test "a small bolt keeps its shape" {
