@@ -189,3 +189,23 @@ test "the contact is dark in the last leading frame, and white in the flash" {
   expect light_at(stage.paint(channel, bare), stage.view, contact) == 0
   expect light_at(stage.paint_flash(channel), stage.view, contact) == 765
 }
+
+// A line has a thickness, so it can cover the contact from a step or more away.
+test "no line of a leading frame lights a pixel that the contact touches" (
+  steps: u8,
+  size: TestSize,
+  count: u16,
+  seed: u8,
+) {
+  set_time_limit(120s)
+  town = scene.parse("backdrop 4 8\ncloud 1,8\nroof Barn: 2,1 4,4", steps % 21 + 4)
+  var rng = random.new(seed)
+  channel = bolt.grow(town, 3.0, edit rng).channel
+  stage = Stage.new(town, size, true)
+  frame = without_glow(frames.leader(channel, max(count, 1), max(count, 1)))
+  contact = stage.view.place(channel.nodes[channel.tip()].at)
+  for (x, y) in pixels_with(1, stage.paint(channel, frame), stage.view) {
+    offset = pixel_center(x, y) - contact
+    expect offset.x.abs() > 0.5 or offset.y.abs() > 0.5
+  }
+}
