@@ -36,7 +36,8 @@
 - The whole grid is solved after every eighth step, and the patch around the new point after the
   steps between.
 - The leading frames show the spark as it really grew. The channel that will reach the ground is
-  already the brightest in them.
+  already the brightest in them. They stop before a line would cover the contact, so in a small
+  picture, or on a fine grid, the last few can be the same.
 - The clouds and the lit windows are decoration, and are the same for every bolt of a scene.
 - A run replaces files of the same name in its folder, and leaves other runs' pictures there. It
   removes the old tally first and saves the new one last, so a run that fails leaves none.

@@ -1,6 +1,8 @@
 // What each of a bolt's pictures shows: the faint leading frames, and then the flash.
 import ./brightness { BranchLevel }
 import ./channel { Channel }
+import ./strokes
+import ./view { View }
 
 pub data Exposure {
   peak: [u8; 3],  // the main channel's color
@@ -22,8 +24,9 @@ pub fn flash(channel: Channel) -> Frame {
 }
 
 // Returns one of `count` leading frames, which are numbered from 1. The main channel advances by
-// the same length in each, and the last stops a third of that short of the contact.
-pub fn leader(channel: Channel, number: u16, count: u16) -> Frame {
+// the same length in each, and the last stops a third of that short of the contact. It stops sooner
+// where its lines are thick enough to cover the contact from there.
+pub fn leader(channel: Channel, number: u16, count: u16, view: View) -> Frame {
   require 1 <= number <= count, channel.nodes.size >= 2
 
   // The last link is the one to the contact, so it's never shown.
@@ -34,5 +37,8 @@ pub fn leader(channel: Channel, number: u16, count: u16) -> Frame {
 
   path = brightness.main_channel(channel)
   advanced = (path.size - 1) * 3 * Int(number) / (3 * Int(count) + 1)
-  Frame { links: path[path.size - 1 - advanced], exposure: leading }
+  clear = strokes.links_clear_of_contact(channel, view)
+  behind = path[path.size - 1 - advanced..]
+  links = behind.first_where(node => node <= clear) else panic("the path ends at the root, 0")
+  Frame { links, exposure: leading }
 }

@@ -91,7 +91,7 @@ fn Output.save_pictures(self, number: Int, channel: Channel) {
     (title, frame) = if position == last {
       ("flash", frames.flash(channel))
     } else {
-      ("leader", frames.leader(channel, u16(position), @leaders))
+      ("leader", frames.leader(channel, u16(position), @leaders, @stage.view))
     }
 
     name = "bolt-{number.zero_pad(3)}-{position.zero_pad("{last}".size)}-{title}.ppm"

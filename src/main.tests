@@ -201,8 +201,8 @@ test "each option that shapes a bolt reaches its growth, and the others don't" w
   with_tool(() => {
     expect run_command("village {options} {looks} --first 3 -n 1 --leaders 2 -o out").exit_code == 0
     for (name, frame) in [
-      ("1-leader", frames.leader(channel, 1, 2)),
-      ("2-leader", frames.leader(channel, 2, 2)),
+      ("1-leader", frames.leader(channel, 1, 2, stage.view)),
+      ("2-leader", frames.leader(channel, 2, 2, stage.view)),
       ("3-flash", frames.flash(channel)),
     ] {
       expect saved("out/bolt-003-{name}.ppm") == stage.paint(channel, frame)

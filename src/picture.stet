@@ -33,7 +33,7 @@ fn develop(light: F32, grain: F32) -> u8 {
 
 // What all of a run's pictures share. With `is_bolt_only`, the skyline still hides the glow behind
 // it, but nothing is lit except the bolt.
-pub type Stage { view: View, scenery: Scenery, is_bolt_only: Bool }
+pub type Stage { pub readonly view: View, scenery: Scenery, is_bolt_only: Bool }
 
 pub fn Stage.new(scene: Scene, size: Pixels, is_bolt_only: Bool) -> Stage {
   view = View.new(scene.skyline.grid, size)

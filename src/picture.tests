@@ -52,7 +52,7 @@ test "in the flash, every side branch shows, and is dimmer than all of the main 
 test "in a leading frame, the main channel is faint, and nothing is brighter" {
   channel = grow(each(1..4))
   stage = Stage.new(village(), each(20, 144), false)
-  frame = frames.leader(channel, each(1, 3), 3)
+  frame = frames.leader(channel, each(1, 3), 3, stage.view)
   (view, file) = (stage.view, stage.paint(channel, frame))
   (main, _) = drawn_places(channel, frame.links, view)
   dimmest = main.map(place => light_at(file, view, place)).min() else panic("it has begun")
@@ -176,8 +176,14 @@ test "every frame shows the bolt in one piece, from the cloud onward" (
   town = scene.parse("backdrop {width} {height}\ncloud {x},{y}", max(width, height))
   var rng = random.new(seed)
   channel = bolt.grow(town, 1.0, edit rng).channel
-  frame = if is_flash { frames.flash(channel) } else { frames.leader(channel, seed % 3 + 1, 3) }
-  Stage.new(town, size, true).expect_one_piece(channel, frame)
+  stage = Stage.new(town, size, true)
+  frame = if is_flash {
+    frames.flash(channel)
+  } else {
+    frames.leader(channel, seed % 3 + 1, 3, stage.view)
+  }
+
+  stage.expect_one_piece(channel, frame)
 }
 
 test "the contact is dark in the last leading frame, and white in the flash" {
@@ -185,7 +191,7 @@ test "the contact is dark in the last leading frame, and white in the flash" {
   count: u16 = each(1, 4, 65_535)
   stage = Stage.new(village(), 144, true)
   contact = stage.view.place(channel.nodes[channel.tip()].at)
-  bare = without_glow(frames.leader(channel, count, count))
+  bare = without_glow(frames.leader(channel, count, count, stage.view))
   expect light_at(stage.paint(channel, bare), stage.view, contact) == 0
   expect light_at(stage.paint_flash(channel), stage.view, contact) == 765
 }
@@ -202,7 +208,7 @@ test "no line of a leading frame lights a pixel that the contact touches" (
   var rng = random.new(seed)
   channel = bolt.grow(town, 3.0, edit rng).channel
   stage = Stage.new(town, size, true)
-  frame = without_glow(frames.leader(channel, max(count, 1), max(count, 1)))
+  frame = without_glow(frames.leader(channel, max(count, 1), max(count, 1), stage.view))
   contact = stage.view.place(channel.nodes[channel.tip()].at)
   for (x, y) in pixels_with(1, stage.paint(channel, frame), stage.view) {
     offset = pixel_center(x, y) - contact

@@ -60,10 +60,20 @@ fn Stroke.distance(self, place: Vec2) -> F32 {
   (place - @from - along * share).length()
 }
 
-// Fainter strokes are thinner too.
-fn Stroke.radius(self, view: View) -> F32 {
+// Returns the distance at which a stroke's light ends. Fainter strokes are thinner too.
+fn Stroke.edge(self, view: View) -> F32 {
   widest = max(main_radius * F32(view.size()), solid_radius)
-  widest * (0.25 + 0.75 * F32(@level) / F32(full))
+  widest * (0.25 + 0.75 * F32(@level) / F32(full)) + 0.5
+}
+
+// Returns how many of the first links can be drawn, at any level, and leave the contact dark.
+pub fn links_clear_of_contact(channel: Channel, view: View) -> Size {
+  lines = of_channel(channel, List.filled(channel.nodes.size, Level(full)), view)
+  contact = view.place(channel.nodes[channel.tip()].at)
+
+  // The pixels that the contact touches have their centers up to half a diagonal from it.
+  lines.find_where(line => line.distance(contact) < line.edge(view) + F32(0.5).sqrt())
+    else panic("the last link ends at the contact")
 }
 
 // Returns a level for each pixel, row by row. Where strokes overlap, the brightest wins, so that a
@@ -71,7 +81,7 @@ fn Stroke.radius(self, view: View) -> F32 {
 pub fn draw(strokes: [Stroke], view: View) -> List<u8> {
   var pixels = List.filled(view.width * view.height, u8(0))
   for stroke in strokes {
-    edge = stroke.radius(view) + 0.5
+    edge = stroke.edge(view)
     low = stroke.from.min(stroke.to) - vec2(edge, edge)
     high = stroke.from.max(stroke.to) + vec2(edge, edge) + 1.0
     for y in low.y.to_int_clamped(0, view.height)..high.y.to_int_clamped(0, view.height) {
