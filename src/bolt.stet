@@ -46,8 +46,16 @@ fn pull(field: Field, from: Point, to: Point) -> F64 {
 fn choose(steps: [Node], channel: Channel, field: Field, focus: Focus, edit rng: Rng) -> Size {
   claim result < steps.size
 
-  weights = steps.map(step => pull(field, channel.nodes[step.parent].at, step.at).pow(focus))
-  rng.weighted(weights) else panic("the ground always pulls on the lowest point")
+  var totals = List<F64>(), total = 0.0
+  for step in steps {
+    total += pull(field, channel.nodes[step.parent].at, step.at).pow(focus)
+    totals.push(total)
+  }
+
+  // Stet keeps what `Rng.float` gives from one release to the next, but not `Rng.weighted`.
+  drawn = rng.float() * total
+  totals.find_where(so_far => so_far > drawn)
+    else panic("the ground always pulls on the lowest point")
 }
 
 pub fn grow(scene: Scene, focus: Focus, edit rng: Rng) -> Bolt {
