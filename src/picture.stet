@@ -20,7 +20,8 @@ const halos = [
 // Returns one of a pixel's three values. `peak` is the main channel's, which nothing can outshine.
 fn blend(behind: u8, peak: u8, level: u8) -> u8 {
   claim result <= peak
-  claim if level == full { result == peak }
+  claim (result == peak) == (level == full or behind >= peak)
+  claim if level == 0 { result == min(behind, peak) }
 
   base = min(behind, peak)
   base + u8(Int(peak - base) * Int(level) / full)

@@ -80,6 +80,8 @@ pub fn Skyline.top(self, x: Int) -> Int {
 }
 
 pub fn Skyline.is_grounded(self, point: Point) -> Bool {
+  claim result == any object in @objects { is_under(object.outline, point.x, point.y) }
+
   @objects.any(object => object.covers(point))
 }
 
