@@ -4,6 +4,16 @@
 - **Does a strike on a rod count for the roof under it?** The spec asks for a tally "by rooftop",
   and also says that the object struck "alone gets the tally". Here each rod and spire has a row of
   its own, as does the open ground, and the roof under a rod gets nothing for the rod's strikes.
+- **Should a run remove the frames that an earlier run left for the same bolt?** After a run with
+  `--leaders 4`, one with `--leaders 2` in the same folder leaves `bolt-001-3-leader.ppm` to
+  `bolt-001-5-flash.ppm` behind its own `bolt-001-3-flash.ppm`. Shown in order, that's two flashes,
+  and the second may be of a bolt that the tally doesn't describe. They're kept, since they may be
+  wanted. The run could remove them instead, or refuse such a folder.
+- **Is a truer field worth losing the bolts that have been noted?** Bolts lean a little to the left,
+  because the patch around a new point is always swept from that side. Of 100,000 over a symmetric
+  scene, at `--grid 48 --focus 8`, 50.8% landed on the left, and 49.7% with the sweep reversed.
+  Between full solves, the voltage beside the tip also runs high, by up to 18% for a straight spark
+  on the default grid. Mending either would change the bolts, against rule 6, so both are left.
 - **Is thunder wanted?** The spec names WAV as the format for any sound, but describes no sound, so
   none is made.
 

@@ -78,7 +78,7 @@ fn Output.path(self, name: Str) -> Path {
   path
 }
 
-// An earlier run's tally goes first, so that it's never left beside pictures that it doesn't match.
+// An earlier run's tally goes first, so that it doesn't outlast the pictures that it describes.
 fn Output.prepare(self) {
   io.make_folders(@folder)
   io.remove(@path(tally_name))
