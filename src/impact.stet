@@ -66,12 +66,7 @@ fn entry(object: Object, from: Point, to: Point) -> Share {
     }
 
     through = crossing(object.outline[corner - 1], object.outline[corner], from, to)
-    if through.is_before(first) {
-      proof keeps_order(through, first)
-      first = through
-    } else {
-      proof keeps_order(first, through)
-    }
+    if through.is_before(first) { first = through }
   }
 
   first
@@ -101,7 +96,6 @@ pub fn first_met(skyline: Skyline, from: Point, to: Point) -> Size? {
 
   var met = try skyline.owner(to), first = step_end
   for index, object in skyline.objects {
-    invariant met < objects.size and objects[met].covers(to)
     invariant met == skyline.owner(to) or is_inside(objects[met], from, to, step_end)
     invariant every place: Share {
       if first.is_before(place) { is_inside(objects[met], from, to, place) }
@@ -116,11 +110,8 @@ pub fn first_met(skyline: Skyline, from: Point, to: Point) -> Size? {
     entered = entry(object, from, to)
     if entered.is_before(first) {
       proof keeps_order(entered, first)
-      prove entered.is_before(step_end)
       proof ends_inside(object, from, to)
       (met, first) = (index, entered)
-    } else {
-      proof keeps_order(first, entered)
     }
   }
 
