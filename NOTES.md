@@ -1,34 +1,32 @@
 # Notes
 
 ## Open questions about the spec
-- **Does a strike on a rod count for the roof under it?** The spec asks for a tally "by rooftop",
-  and also says that the object struck "alone gets the tally". Here each rod and spire has a row of
-  its own, as does the open ground, and the roof under a rod gets nothing for the rod's strikes.
-- **Should a run remove the frames that an earlier run left for the same bolt?** After a run with
-  `--leaders 4`, one with `--leaders 2` in the same folder leaves `bolt-001-3-leader.ppm` to
-  `bolt-001-5-flash.ppm` behind its own `bolt-001-3-flash.ppm`. Shown in order, that's two flashes,
-  and the second may be of a bolt that the tally doesn't describe. They're kept, since they may be
-  wanted. The run could remove them instead, or refuse such a folder.
-- **Is a truer field worth losing the bolts that have been noted?** Bolts lean a little to the left,
-  because the patch around a new point is always swept from that side. Of 100,000 over a symmetric
-  scene, at `--grid 48 --focus 8`, 50.8% landed on the left, and 49.7% with the sweep reversed.
-  Between full solves, the voltage beside the tip also runs high, by up to 18% for a straight spark
-  on the default grid. Mending either would change the bolts, against rule 6, so both are left.
-- **Is thunder wanted?** The spec names WAV as the format for any sound, but describes no sound, so
-  none is made.
+- **Is a thunder's delay rounded by itself?** Here it is, and it's counted from the flash's frame, so
+  one delay is the same gap in every cue. `at 6.5` at 25 a second flashes in frame 163 and thunders
+  13 later, in 176. Rounding the sum, 7 seconds, would give 175. The ticket's cases fit both.
+- **Do leading frames count toward the three flashes in a second?** Here they don't, since they're
+  faint and only grow brighter up to their flash.
 
 ## Rules that must always hold
 1. Every lit branch connects back to the cloud by exactly one path, and a picture shows the bolt in
    one piece, even at the backdrop's edge.
 2. A bolt stops growing at the first grounded thing that it touches.
-3. Each bolt is tallied once, for the object that it touched and for no other.
-4. No side branch is drawn brighter than the main channel, in the flash or in a leading frame.
+3. Each bolt is tallied once, for the object that it touched and for no other. A rod's strike is
+   the rod's alone, and not also its roof's.
+4. No side branch is drawn brighter than the main channel, in a flash, a leading frame or a fading
+   one.
 5. The field picks the strike point: a stronger pull is likelier to be followed, and nothing aims
    the bolt.
 6. The same scene, options and seed give the same bolts again, so a good one is never lost. That
-   goes for later versions of the program too.
+   goes for later versions of the program too. So the field stays as it is, though bolts lean a
+   little to the left (50.8% on a symmetric scene), and the voltage at the tip runs up to 18% high.
 7. A leading frame never shows the contact.
 8. Growth comes to an end.
+9. No second of a storm has more than three flashes, wherever that second begins.
+10. Every frame of a storm, fading ones too, keeps rules 1, 4 and 7.
+11. The same inputs give the same frames and sound.
+12. Thunder never clips.
+13. A storm that's refused changes no file, and no run removes an earlier run's pictures.
 
 ## Other rules that a user would notice
 - Measurements move to the nearest point of the grid, and the skyline is drawn from those points.
@@ -48,8 +46,19 @@
 - The leading frames show the spark as it really grew. The channel that will reach the ground is
   already the brightest in them. They stop before a line would cover the contact, so in a small
   picture, or on a fine grid, the last few can be the same.
-- The clouds and the lit windows are decoration, and are the same for every bolt of a scene.
+- The clouds and the lit windows are decoration, and are the same for every bolt of a scene. A cue's
+  `from` moves only the light that its bolt casts on them.
 - A run replaces files of the same name in its folder, and leaves other runs' pictures there. It
-  removes the old tally first and saves the new one last, so a run that fails leaves none.
+  removes the old tally first and saves the new one last, so a run that fails leaves none. A storm
+  does the same with `timing.txt`. A run that would replace its scene or its sheet is refused.
+- A time in a cue is digits, with or without a point. It has no sign and no exponent.
+- After `on`, the rest of the line is the name, just as the tally spells it. `open ground` is one.
+- A bolt's number is used once in a storm, even by cues with different starting places.
+- A sheet's first bad line is the one reported, except that bolts are only looked for once the whole
+  sheet and the folder have passed.
+- Any `frame-N.ppm` counts as a frame in the folder, however many digits N has.
+- A fade ends on a dull violet, and nothing in it is darker than in the quiet scene.
+- A thunder's sound depends only on its bolt's number and shape, and on its delay in whole frames.
+  If thunders add up to more than the file can hold, the whole track is turned down evenly.
 - The spec gives no limits. `--grid` stops at 4,096, where a bolt takes hours, `--size` at 16,384,
   where a picture takes up to a gigabyte, and `--leaders` at 65,535.
