@@ -1,6 +1,7 @@
 // Grows a spark from the cloud to the ground, by the dielectric breakdown model.
 part proofs/bolt
 
+import parallel
 import random { Rng }
 import ./channel { Channel, Node, is_open, point_count, size_is_bounded }
 import ./field { Field }
@@ -133,4 +134,19 @@ pub fn grow(scene: Scene, focus: Focus, edit rng: Rng) -> Bolt {
       }
     }
   }
+}
+
+// Each bolt has random numbers of its own, so it's the same whichever others are grown with it.
+pub fn numbered_bolt(town: Scene, focus: Focus, seed: Int, number: Int) -> Bolt {
+  var rng = random.stream(seed, number)
+  grow(town, focus, edit rng)
+}
+
+pub fn grow_bolts(town: Scene, focus: Focus, seed: Int, first: Int, count: Size) -> List<Bolt> {
+  claim result.size == count
+  claim every offset in 0..count {
+    identical(result[offset], numbered_bolt(town, focus, seed, first + offset))
+  }
+
+  parallel.filled_by(count, offset => numbered_bolt(town, focus, seed, first + offset))
 }

@@ -4,10 +4,8 @@
 // the tally.
 import cli
 import io
-import parallel
-import random
 import system
-import ./bolt { Bolt, Focus }
+import ./bolt { Focus, grow_bolts, numbered_bolt }
 import ./channel { Channel }
 import ./frames
 import ./grid { Span }
@@ -51,21 +49,6 @@ fn read_scene(options: Options) -> Scene {
   }
 }
 
-// Each bolt has random numbers of its own, so it's the same whichever others are grown with it.
-fn numbered_bolt(town: Scene, focus: Focus, seed: Int, number: Int) -> Bolt {
-  var rng = random.stream(seed, number)
-  bolt.grow(town, focus, edit rng)
-}
-
-fn grow_bolts(town: Scene, focus: Focus, seed: Int, first: Int, count: Size) -> List<Bolt> {
-  claim result.size == count
-  claim every offset in 0..count {
-    identical(result[offset], numbered_bolt(town, focus, seed, first + offset))
-  }
-
-  parallel.filled_by(count, offset => numbered_bolt(town, focus, seed, first + offset))
-}
-
 // Where a run saves, and how it paints.
 data Output { folder: Path, scene_file: Path, stage: Stage, leaders: u16 }
 
@@ -100,7 +83,7 @@ fn Output.save_pictures(self, number: Int, channel: Channel) {
 }
 
 // Grows the run's bolts, and saves their pictures if there's an output.
-fn run_storm(town: Scene, options: Options, output: Output?) -> Tally {
+fn run_bolts(town: Scene, options: Options, output: Output?) -> Tally {
   // Each of the run's bolts is in the row of the object that it struck, and nothing else is listed.
   claim if succeeds { result.rows.size == town.skyline.objects.size }
   claim if succeeds {
@@ -151,7 +134,7 @@ fn run(options: Options) {
 
   if output is some(folder) { folder.prepare() }
 
-  report = run_storm(town, options, output).report(town.skyline.objects)
+  report = run_bolts(town, options, output).report(town.skyline.objects)
   if output is some(folder) { io.save(folder.path(tally_name), report) }
   io.with_stdout(add => add(report))
 }
