@@ -1,0 +1,100 @@
+// Lays a storm's cues out in frames, and keeps its flashes safe to watch.
+
+// Frames in a second.
+pub type Rate = Int where it is 24 | 25 | 30 | 50 | 60, "has to be 24, 25, 30, 50 or 60"
+
+// Times are in thousandths of a second.
+pub type Time = Int where 0 <= it <= 600_000
+pub type Delay = Int where 0 <= it <= 10_000
+
+pub type FlashCount = Int where 1 <= it <= 3
+
+pub const thunder_seconds = 3
+
+// Faster flashing than this can cause seizures.
+const max_flashes_a_second = 3
+
+// What a cue asks for.
+pub data Pace { at: Time, flashes: FlashCount = 1, thunder: Delay = 500 }
+
+// The frames that a cue got.
+pub data Timing { first: Size, last: Size, flashes: List<Size>, thunder: Size }
+
+// What one frame shows. `cue` is a position on the sheet, and `age` is 0 in the flash itself, and
+// then counts the frames of its fade.
+pub type Shot = quiet | leader(cue: Size, number: u16) | flash(cue: Size, is_first: Bool, age: Size)
+
+pub table Clash | message: Str {
+  before_start  | "this cue's leading frames would begin before frame 0"
+  overlap       | "this cue's frames have to begin after the previous cue's last"
+  fourth_flash  | "this makes four flashes within a second, and fast flashing can cause seizures"
+}
+
+pub fn Shot.is_flash(self) -> Bool { self is :flash(_, _, 0) }
+
+fn nearest_frame(time: Time, rate: Rate) -> Size {
+  // It's at most half a frame late, and less than half a frame early.
+  claim -500 < 1000 * result - time * rate <= 500
+
+  (time * rate + 500) / 1000
+}
+
+// Returns how many frames a flash and its fade take.
+pub fn flash_length(rate: Rate) -> Size {
+  claim 0 <= 5 * result - rate < 5
+
+  rate.ceil_div(5)
+}
+
+// `shots` ends with the last cue's light, and the quiet frames after it aren't kept.
+pub type Timeline {
+  pub readonly rate: Rate,
+  pub readonly leaders: u16,
+  pub readonly timings: List<Timing>,
+  shots: List<Shot>,
+}
+  // No second has more than three flashes, wherever it begins.
+  claim every end in 0..=@shots.size {
+    @shots[max(end - @rate, 0)..end].count(shot => shot.is_flash()) <= 3
+  }
+
+pub fn Timeline.new(rate: Rate, leaders: u16) -> Timeline {
+  Timeline { rate, leaders, timings: [], shots: [] }
+}
+
+// Adds the next frame, unless it would be the fourth flash in a second.
+fn Timeline.push(edit self, shot: Shot) {
+  recent = @shots.last_items(@rate - 1).count(earlier => earlier.is_flash())
+  if shot.is_flash() and recent >= max_flashes_a_second { fail Clash.fourth_flash }
+  @shots.push(shot)
+}
+
+// Adds the next cue. A refusal may leave some of its frames behind, and so ends the sheet.
+pub fn Timeline.add(edit self, pace: Pace) {
+  cue = @timings.size
+  flash = nearest_frame(pace.at, @rate)
+  first = Size.of(flash - @leaders) else fail Clash.before_start
+  if first < @shots.size { fail Clash.overlap }
+
+  while @shots.size < first { @push(:quiet) }
+  for number in 1..=@leaders { @push(:leader(cue, number)) }
+  var flashes = List<Size>()
+  for repeat in 0..pace.flashes {
+    flashes.push(@shots.size)
+    for age in 0..flash_length(@rate) { @push(:flash(cue, repeat == 0, age)) }
+  }
+
+  thunder = flash + nearest_frame(pace.thunder, @rate)
+  @timings.push(Timing { first, last: @shots.size - 1, flashes, thunder })
+}
+
+// The storm ends when all thunder has, and the last to end needn't be the last cue's.
+pub fn Timeline.frame_count(self) -> Size {
+  var count: Size = 0
+  for timing in @timings { count = max(count, timing.thunder + thunder_seconds * @rate) }
+  count
+}
+
+pub fn Timeline.shot(self, frame: Size) -> Shot {
+  if frame < @shots.size { @shots[frame] } else { :quiet }
+}

@@ -1,0 +1,82 @@
+fn laid_out(rate: Rate, leaders: u16, paces: [Pace]) -> Timeline {
+  var timeline = Timeline.new(rate, leaders)
+  for pace in paces { timeline.add(pace) }
+  timeline
+}
+
+expect [0, 19, 20, 580, 6500, 600_000].map(time => nearest_frame(time, 25))
+  == [0, 0, 1, 15, 163, 15_000]
+
+expect [24, 25, 30, 50, 60].map(rate => flash_length(rate)) == [5, 5, 6, 10, 12]
+
+test "a cue's leading frames come just before its flash, and further flashes follow at once" {
+  timeline = laid_out(25, 2, [Pace { at: 120, flashes: 2 }])
+  expect timeline.timings == [Timing { first: 1, last: 12, flashes: [3, 8], thunder: 16 }]
+  expect [0, 1, 2, 3, 7, 8, 12, 13].map(frame => timeline.shot(frame)) == [
+    :quiet,
+    :leader(0, 1),
+    :leader(0, 2),
+    :flash(0, true, 0),
+    :flash(0, true, 4),
+    :flash(0, false, 0),
+    :flash(0, false, 4),
+    :quiet,
+  ]
+}
+
+test "the storm ends with its latest thunder, whichever cue has it" {
+  expect laid_out(25, 4, [Pace { at: 580, thunder: 10_000 }, Pace { at: 4000 }]).frame_count()
+    == 340
+}
+
+test "a cue may begin at frame 0, or straight after another, but no sooner" {
+  expect laid_out(25, 4, [Pace { at: 160 }, Pace { at: 520 }]).timings.map(cue => cue.first)
+    == [0, 9]
+  expect laid_out(25, 4, [Pace { at: 120 }]) fails :before_start
+  expect laid_out(25, 4, [Pace { at: 160 }, Pace { at: each(480, 160) }]) fails :overlap
+  expect laid_out(25, 4, [Pace { at: 9000 }, Pace { at: 1000 }]) fails :overlap
+}
+
+test "a fourth flash has to be a whole second after the first" {
+  triple = Pace { at: 1000, flashes: 3 }
+  expect laid_out(25, 4, [triple, Pace { at: 2000, flashes: 3 }]).timings[1].flashes == [50, 55, 60]
+  expect laid_out(25, 4, [triple, Pace { at: 1960 }]) fails :fourth_flash
+
+  // Here it's the cue's last flash that's one too many.
+  expect laid_out(25, 0, [Pace { at: 0 }, Pace { at: 560, flashes: 3 }]) fails :fourth_flash
+}
+
+type Gap = Int where 0 <= it <= 1200
+type FewLeaders = u16 where it <= 6
+
+// The model works from the frames' numbers alone, in the ticket's words.
+test "cues are refused just when they clash, and otherwise flash when they're told to" (
+  cues: List<(Gap, FlashCount, Delay)>,
+  leaders: FewLeaders,
+) {
+  (rate, length) = each((24, 5), (25, 5), (30, 6), (50, 10), (60, 12))
+  var timeline = Timeline.new(rate, leaders), at = 0, last = -1, flashes = List<Int>()
+  for (gap, count, thunder) in cues.first_items(12) {
+    flash = (2 * (at + gap) * rate + 1000) / 2000
+    all = flashes + List.filled_by(count, repeat => flash + repeat * length)
+    is_too_fast = any index in 3..all.size { all[index] - all[index - 3] < rate }
+    var longer = copy timeline
+    pace = Pace { at: at + gap, flashes: count, thunder }
+    at += gap
+    if flash - leaders <= last or is_too_fast {
+      expect longer.add(pace) fails _
+      continue
+    }
+
+    timeline.add(pace)
+    flashes = all
+    last = flash + count * length - 1
+  }
+
+  frames = List.filled_by(timeline.frame_count(), frame => frame)
+  expect frames.filter(frame => timeline.shot(frame).is_flash()) == flashes
+  expect timeline.timings.flat_map(timing => timing.flashes.map(frame => Int(frame))) == flashes
+  expect frames.filter(frame => timeline.shot(frame) != :quiet) == frames.filter(frame => {
+    timeline.timings.any(timing => timing.first <= frame <= timing.last)
+  })
+}
