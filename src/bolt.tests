@@ -29,7 +29,8 @@ test "any scene's bolt is a tree that ends at its first contact" (
   if town.is_grounded(start) { return }  // A scene file with such a start is refused.
 
   var rng = random.new(seed)
-  bolt = grow(Scene { skyline: town, start }, focus, edit rng)
+  backdrop = scene.Backdrop { width: F64(width), height: F64(height), grid: town.grid }
+  bolt = grow(Scene { backdrop, skyline: town, start }, focus, edit rng)
   nodes = bolt.channel.nodes
   expect Set.of(nodes.map(node => node.at)).size == nodes.size
   expect town.objects[bolt.struck].covers(nodes[nodes.size - 1].at)

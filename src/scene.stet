@@ -2,7 +2,7 @@
 import ./grid { Grid, Point, Span }
 import ./skyline { Kind, Object, Skyline }
 
-pub data Scene { skyline: Skyline, start: Point }
+pub data Scene { backdrop: Backdrop, skyline: Skyline, start: Point }
   where skyline.grid.has(start) and not skyline.is_grounded(start)
 
 pub table Problem | message: Str {
@@ -29,7 +29,7 @@ pub data Mistake { line: Int?, problem: Problem }
 // A place in the designer's own units.
 data Place { x: F64, y: F64 }
 
-data Backdrop { width: F64, height: F64, grid: Grid }
+pub data Backdrop { width: F64, height: F64, grid: Grid }
 
 // A spire's right side is a sum, and rounding can take it this far past an edge that it's just on.
 const right_edge = 1.0 + 4.0 * F64.epsilon()
@@ -152,20 +152,29 @@ fn Draft.add(edit self, line_number: Int, line: Str) {
   @objects.push(object)
 }
 
+// Returns the lines that are neither blank nor comments, trimmed, each with its number.
+pub fn numbered_lines(text: Str) -> List<(Int, Str)> {
+  var lines = List<(Int, Str)>()
+  for index, raw_line in text.trim_prefix("\u{feff}").lines() {
+    line = raw_line.trim()
+    if not line.is_empty() and not line.starts_with("#") { lines.push((index + 1, line)) }
+  }
+
+  lines
+}
+
 // `steps` is the number of the grid's steps along the backdrop's longer side.
 pub fn parse(text: Str, steps: Span) -> Scene {
   var draft: Draft? = none
-  for index, raw_line in text.trim_prefix("\u{feff}").lines() {
-    line = raw_line.trim()
-    if line.is_empty() or line.starts_with("#") { continue }
+  for (number, line) in numbered_lines(text) {
     {
       if edit draft is some(begun) {
-        begun.add(index + 1, line)
+        begun.add(number, line)
       } else {
         draft = Draft { backdrop: parse_backdrop(line, steps) }
       }
     } catch problem {
-      fail Mistake { line: index + 1, problem }
+      fail Mistake { line: number, problem }
     }
   }
 
@@ -173,5 +182,14 @@ pub fn parse(text: Str, steps: Span) -> Scene {
   (cloud_line, start) = whole.cloud else fail Mistake { line: none, problem: :no_cloud }
   town = Skyline.new(whole.backdrop.grid, whole.objects)
   if town.is_grounded(start) { fail Mistake { line: cloud_line, problem: :grounded_cloud } }
-  Scene { skyline: town, start }
+  Scene { backdrop: whole.backdrop, skyline: town, start }
+}
+
+// Reads another starting place, such as 800,850, just as the scene's own cloud line would be read.
+pub fn Scene.parse_start(self, word: Str) -> Point {
+  claim if succeeds { not @skyline.is_grounded(result) }
+
+  start = @backdrop.nearest_point(parse_place(word))
+  if @skyline.is_grounded(start) { fail Problem.grounded_cloud }
+  start
 }

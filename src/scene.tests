@@ -165,3 +165,16 @@ test "in any unit, a spire is refused just when it reaches off the backdrop" (
   // That there's no cloud is only noticed once the spire has been accepted.
   expect problem == if fits { Problem.no_cloud } else { Problem.off_backdrop }
 }
+
+test "another starting place is read, or refused, just as the cloud line would be" {
+  x = each("0", "60", "304.9", "400", "400.1", "-1", "nan", "")
+  word = "{x},{each("0", "4", "104", "105", "200", "201", "1,2")}"
+  moved = sample.replace("cloud 200,190", "cloud {word}")
+  scene = parse(sample, 40)
+  start = scene.parse_start(word) catch problem {
+    expect mistake_in(moved, 40)?.problem == problem
+    return
+  }
+
+  expect parse(moved, 40) == Scene { ..scene, start }
+}
