@@ -1,17 +1,21 @@
 // lightning SCENE [OPTIONS]
 //
 // Reads a scene, grows its bolts, saves their pictures if there's a folder for them, and prints
-// the tally.
+// the tally. With --storm, a cue sheet picks the bolts, and says when each is seen and heard.
 import cli
 import io
 import system
 import ./bolt { Focus, grow_bolts, numbered_bolt }
+import ./casting { Weather }
 import ./channel { Channel }
 import ./frames
 import ./grid { Span }
 import ./picture { Stage }
-import ./scene { Mistake, Scene }
+import ./scene { Scene }
+import ./sheet
+import ./storm { Storm }
 import ./tally { Tally }
+import ./timeline { Rate }
 import ./view { Pixels }
 
 // Bolts grow side by side in batches, so that a long run doesn't keep them all in memory.
@@ -25,27 +29,40 @@ type Count = u32 where it >= 1, "has to be 1 or more"
 data Options {
   scene: cli.File,      // the skyline and the starting place
   out: cli.File?,       // the folder for the pictures and the tally. Without it, nothing is saved
-  bolts: Count = 4,     // how many bolts to grow
-  first: Count = 1,     // the first bolt's number, to make one again by itself
+  bolts: Count?,        // how many bolts to grow (4 by default)
+  first: Count?,        // the first bolt's number, to make one again by itself (1 by default)
   seed: Int = 1,        // another seed gives other bolts
   focus: Focus = 1.8,   // low for a bushy bolt, and high for a nearly straight one
   grid: Span = 320,     // the grid's steps along the backdrop's longer side
   leaders: u16 = 4,     // how many faint frames lead up to each flash
   size: Pixels = 1280,  // a picture's pixels along its longer side
   bolt_only: Bool,      // leave all else black, to project onto the painted backdrop
+  storm: cli.File?,     // play this cue sheet, as numbered frames with thunder
+  fps: Rate?,           // a storm's frames a second: 24, 25, 30, 50 or 60 (25 by default)
 }
+  where storm is none or (bolts is none and first is none),
+    "--bolts and --first can't go with --storm",
+    fps is none or storm is not none, "--fps needs --storm"
 
 Options is cli.Cli {
-  scene as "SCENE", out as "-o --out FOLDER", bolts as "-n --bolts"
+  scene as "SCENE", out as "-o --out FOLDER", bolts as "-n --bolts", storm as "--storm SHEET"
 }
 
 type BadInput { message: Text }
 
+fn read_input(path: Path) -> Text {
+  io.read_text(path) catch e { fail BadInput { message: "{e}" } }
+}
+
+fn mistake_at(file: Str, line: Int?, message: Str) -> BadInput {
+  place = if line is some(number) { ":{number}" } else { "" }
+  BadInput { message: "{file}{place}: {message}" }
+}
+
 fn read_scene(options: Options) -> Scene {
-  text = io.read_text(options.scene.path()) catch e { fail BadInput { message: "{e}" } }
+  text = read_input(options.scene.path())
   scene.parse(text, options.grid) catch mistake {
-    place = if mistake.line is some(line) { ":{line}" } else { "" }
-    fail BadInput { message: "{options.scene.text()}{place}: {mistake.problem.message}" }
+    fail mistake_at(options.scene.text(), mistake.line, mistake.problem.message)
   }
 }
 
@@ -83,16 +100,16 @@ fn Output.save_pictures(self, number: Int, channel: Channel) {
 }
 
 // Grows the run's bolts, and saves their pictures if there's an output.
-fn run_bolts(town: Scene, options: Options, output: Output?) -> Tally {
+fn run_bolts(town: Scene, options: Options, first: Int, count: Size, output: Output?) -> Tally {
   // Each of the run's bolts is in the row of the object that it struck, and nothing else is listed.
   claim if succeeds { result.rows.size == town.skyline.objects.size }
   claim if succeeds {
-    every number in Int(options.first)..Int(options.first) + Int(options.bolts) {
+    every number in first..first + count {
       result.rows[numbered_bolt(town, options.focus, options.seed, number).struck].has(number)
     }
   }
 
-  claim if succeeds { result.rows.sum(row => row.size) == options.bolts }
+  claim if succeeds { result.rows.sum(row => row.size) == count }
 
   // A picture shows the bolt that was tallied under its number.
   claim before Output.save_pictures(_, number, channel) {
@@ -100,31 +117,30 @@ fn run_bolts(town: Scene, options: Options, output: Output?) -> Tally {
   }
 
   var strikes = Tally.new(town.skyline.objects.size)
-  end = Int(options.first) + Int(options.bolts)
-  var first = Int(options.first)
-  while first < end {
-    invariant options.first <= first <= end and strikes.rows.size == town.skyline.objects.size
-    invariant strikes.rows.sum(row => row.size) == first - options.first
+  end = first + count
+  var next = first
+  while next < end {
+    invariant first <= next <= end and strikes.rows.size == town.skyline.objects.size
+    invariant strikes.rows.sum(row => row.size) == next - first
 
-    batch = grow_bolts(town, options.focus, options.seed, first, min(batch_size, end - first))
+    batch = grow_bolts(town, options.focus, options.seed, next, min(batch_size, end - next))
     for offset, grown in batch {
-      invariant strikes.rows.sum(row => row.size) == first + offset - options.first
-      invariant every number in Int(options.first)..first + offset {
+      invariant strikes.rows.sum(row => row.size) == next + offset - first
+      invariant every number in first..first + offset {
         strikes.rows[numbered_bolt(town, options.focus, options.seed, number).struck].has(number)
       }
 
-      strikes.record(first + offset, grown.struck)
-      if output is some(folder) { folder.save_pictures(first + offset, grown.channel) }
+      strikes.record(next + offset, grown.struck)
+      if output is some(folder) { folder.save_pictures(next + offset, grown.channel) }
     }
 
-    first += batch.size
+    next += batch.size
   }
 
   strikes
 }
 
-fn run(options: Options) {
-  town = read_scene(options)
+fn make_bolts(town: Scene, options: Options) -> Text {
   output = options.out.map(out => Output {
     folder: out.path(),
     scene_file: options.scene.path(),
@@ -134,8 +150,31 @@ fn run(options: Options) {
 
   if output is some(folder) { folder.prepare() }
 
-  report = run_bolts(town, options, output).report(town.skyline.objects)
+  strikes = run_bolts(town, options, options.first else 1, options.bolts else 4, output)
+  report = strikes.report(town.skyline.objects)
   if output is some(folder) { io.save(folder.path(tally_name), report) }
+  report
+}
+
+fn play_storm(town: Scene, options: Options, sheet_file: Path) -> Text {
+  cues = sheet.parse(read_input(sheet_file), town, options.fps else 25, options.leaders)
+  played = Storm.new(cues, Weather { town, focus: options.focus, seed: options.seed })
+  objects = town.skyline.objects
+  timing = played.timing_report(objects)
+  strikes = played.tally(objects.size).report(objects)
+  "{timing}\n{strikes}"
+}
+
+fn run(options: Options) {
+  town = read_scene(options)
+  report = if options.storm is some(file) {
+    play_storm(town, options, file.path()) catch sheet.Mistake(mistake) {
+      fail mistake_at(file.text(), mistake.line, mistake.message)
+    }
+  } else {
+    make_bolts(town, options)
+  }
+
   io.with_stdout(add => add(report))
 }
 

@@ -210,3 +210,133 @@ test "each option that shapes a bolt reaches its growth, and the others don't" w
     }
   })
 }
+
+const market_town = """
+  backdrop 160 90
+  cloud 80,85
+  roof Barn: 5,10 25,20 45,10
+  spire St Anne's: 56,37 wide 8 tall 16
+  roof Town hall: 95,16 108,26 121,16
+  rod Town hall rod: 108,38
+  roof Mill: 135,13 160,13
+  rod Mill rod: 150,34
+  rod Cellar pipe: 25,4
+  """
+
+fn run_sheet(cues: Str, options: Str = "") -> CommandResult {
+  write_file("town", market_town)
+  write_file("sheet", cues)
+  run_command("town --grid 40 --storm sheet {options}".trim())
+}
+
+test "a storm prints each cue's frames, the total and the tally" with scenarios {
+  set_time_limit(120s)
+  with_tool(() => {
+    cues = "# Act two\nat 2 bolt 3\n\nat 6.5 from 140,85 flashes 3 thunder 0.2 on Mill rod\n"
+    expect run_sheet(cues) == CommandResult {
+      stdout: """
+        bolt 3 on St Anne's: frames 46-54, flashes 50, thunder 63
+        bolt 1 on Mill rod: frames 159-177, flashes 163 168 173, thunder 168
+        243 frames at 25 a second
+
+        object         kind    strikes  bolts
+        Barn           roof          0
+        St Anne's      spire         1  3
+        Town hall      roof          0
+        Town hall rod  rod           0
+        Mill           roof          0
+        Mill rod       rod           1  1
+        Cellar pipe    rod           0
+        open ground    ground        0
+
+        """,
+    }
+  })
+}
+
+test "a storm's tally is in cue order, and it ends with its latest thunder" with scenarios {
+  set_time_limit(120s)
+  with_tool(() => {
+    cues = "at 0.58 thunder 10 on St Anne's\nat 2 thunder 0 flashes 2 on St Anne's\nat 4 bolt 3\n"
+    expect run_sheet(cues) == CommandResult {
+      stdout: """
+        bolt 7 on St Anne's: frames 11-19, flashes 15, thunder 265
+        bolt 8 on St Anne's: frames 46-59, flashes 50 55, thunder 50
+        bolt 3 on St Anne's: frames 96-104, flashes 100, thunder 113
+        340 frames at 25 a second
+
+        object         kind    strikes  bolts
+        Barn           roof          0
+        St Anne's      spire         3  7 8 3
+        Town hall      roof          0
+        Town hall rod  rod           0
+        Mill           roof          0
+        Mill rod       rod           0
+        Cellar pipe    rod           0
+        open ground    ground        0
+
+        """,
+    }
+  })
+}
+
+test "a storm may begin at frame 0, and flash again just a second later" with scenarios {
+  set_time_limit(120s)
+  with_tool(() => {
+    cues = "at 0 flashes 3 bolt 1\nat 1 bolt 2\nat 1.208 from 20,85 on Barn\n"
+    expect run_sheet(cues, "--fps 24 --leaders 0") == CommandResult {
+      stdout: """
+        bolt 1 on Town hall rod: frames 0-14, flashes 0 5 10, thunder 12
+        bolt 2 on Town hall rod: frames 24-28, flashes 24, thunder 36
+        bolt 7 on Barn: frames 29-33, flashes 29, thunder 41
+        113 frames at 24 a second
+
+        object         kind    strikes  bolts
+        Barn           roof          1  7
+        St Anne's      spire         0
+        Town hall      roof          0
+        Town hall rod  rod           2  1 2
+        Mill           roof          0
+        Mill rod       rod           0
+        Cellar pipe    rod           0
+        open ground    ground        0
+
+        """,
+    }
+  })
+}
+
+test "a bad cue exits with 2, and gives the sheet and the line" with scenarios {
+  set_time_limit(120s)
+  (cues, message) = each(
+    ("at 1 flashes 3 bolt 1\nat 1.96 bolt 2\n", "sheet:2: this makes four flashes"),
+    (
+      "at 1 bolt 1\n# Too soon.\nat 1.32 bolt 2\n",
+      "sheet:3: this cue's frames have to begin after",
+    ),
+    ("at 1 on Town hall rod\nat 3 on Cellar pipe\n", "sheet:2: no bolt up to 200"),
+    ("at 1 bolt 5\nat 3 bolt 6\nat 5 from 20,85 bolt 5\n", "sheet:3: an earlier cue names"),
+    ("# Nothing yet\n", "sheet: the sheet needs a cue"),
+  )
+  with_tool(() => {
+    result = run_sheet(cues)
+    expect result.exit_code == 2 and result.stdout == ""
+    expect result.stderr.starts_with("lightning: {message}")
+  })
+}
+
+test "options that don't go with a storm, or need one, exit with 2" with scenarios {
+  with_tool(() => {
+    write_file("sheet", "at 1 bolt 1")
+    for (options, message) in [
+      ("--storm sheet --bolts 4", "--bolts"),
+      ("--storm sheet --first 1", "--first"),
+      ("--storm sheet --fps 26", "--fps"),
+      ("--fps 25", "--fps needs --storm"),
+      ("--storm missing", "no such file"),
+    ] {
+      result = run_command("village --grid 16 {options}")
+      expect result.exit_code == 2 and result.stdout == "" and result.stderr.contains(message)
+    }
+  })
+}

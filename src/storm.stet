@@ -1,0 +1,38 @@
+// A cue sheet with its bolts grown, and what's printed about it.
+import parallel
+import ./bolt { Bolt }
+import ./casting { Weather }
+import ./sheet { Sheet }
+import ./skyline { Object }
+import ./tally { Tally }
+import ./timeline { Timeline }
+
+// There's a number and a bolt for each of the timeline's cues.
+pub data Storm { timeline: Timeline, numbers: List<Int>, bolts: List<Bolt> }
+  where numbers.size == timeline.timings.size and bolts.size == numbers.size
+
+pub fn Storm.new(sheet: Sheet, weather: Weather) -> Storm {
+  cues = sheet.cues
+  numbers = casting.choose_numbers(cues, weather)
+  bolts = parallel.filled_by(cues.size, cue => weather.grow(cues[cue].start, numbers[cue]))
+  Storm { timeline: sheet.timeline, numbers, bolts }
+}
+
+// Returns a line for each cue, and the total.
+pub fn Storm.timing_report(self, objects: [Object]) -> Text {
+  var report = ""
+  for cue, timing in @timeline.timings {
+    flashes = timing.flashes.map(frame => "{frame}").join(" ")
+    report.add("bolt {@numbers[cue]} on {objects[@bolts[cue].struck].name}: ")
+    report.add("frames {timing.first}-{timing.last}, flashes {flashes}, thunder {timing.thunder}\n")
+  }
+
+  report + "{@timeline.frame_count()} frames at {@timeline.rate} a second\n"
+}
+
+// A bolt counts once, however often it flashes.
+pub fn Storm.tally(self, object_count: Size) -> Tally {
+  var strikes = Tally.new(object_count)
+  for cue, number in @numbers { strikes.record(number, @bolts[cue].struck) }
+  strikes
+}
