@@ -1,4 +1,5 @@
-// What each of a bolt's pictures shows: the faint leading frames, and then the flash.
+// What each of a bolt's pictures shows: the faint leading frames, the flash, and in a storm its
+// fade.
 import ./brightness { BranchLevel }
 import ./channel { Channel }
 import ./strokes
@@ -16,6 +17,9 @@ const flashing = Exposure { peak: [255, 255, 255], branch_limit: 205, glow: 1.0 
 
 // `links` is how many links have been lit by then.
 pub data Frame { links: Size, exposure: Exposure }
+
+// The scene between bolts, which is the same with any channel.
+pub const quiet = Frame { links: 0, exposure: Exposure { ..flashing, glow: 0.0 } }
 
 pub fn flash(channel: Channel) -> Frame {
   claim result.links == channel.nodes.size - 1

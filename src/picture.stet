@@ -57,6 +57,7 @@ pub fn Stage.paint(self, channel: Channel, frame: Frame) -> List<u8> {
   lines = all_lines[..frame.links]
   levels = strokes.draw(lines, view)
   glow = haze.glow(lines, halos, view)
+  origin = view.place(channel.nodes[0].at)
 
   var file = copy "P6\n{view.width} {view.height}\n255\n".bytes
   header_size = file.size
@@ -67,7 +68,7 @@ pub fn Stage.paint(self, channel: Channel, frame: Frame) -> List<u8> {
       at = y * view.width + x
       var light =
         glow_color * (exposure.glow * glow.at(pixel_center(x, y)) * @scenery.openness(x, y))
-      if not @is_bolt_only { light += @scenery.light(x, y, exposure.glow) }
+      if not @is_bolt_only { light += @scenery.light(x, y, exposure.glow, origin) }
       grain = shading.random(at)
       for color, amount in [light.r, light.g, light.b] {
         row[3 * x + color] = blend(develop(amount, grain), exposure.peak[color], levels[at])

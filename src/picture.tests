@@ -215,3 +215,29 @@ test "no line of a leading frame lights a pixel that the contact touches" (
     expect offset.x.abs() > 0.5 or offset.y.abs() > 0.5
   }
 }
+
+fn grow_from(start: Point) -> Channel {
+  var rng = random.new(1)
+  bolt.grow(Scene { ..village(), start }, 1.5, edit rng).channel
+}
+
+test "the quiet scene is the same for every bolt, and pure black with only the bolt" {
+  is_bolt_only = each(false, true)
+  stage = Stage.new(village(), 144, is_bolt_only)
+  file = stage.paint(grow(1), frames.quiet)
+  expect stage.paint(grow_from(Point { x: 3, y: 10 }), frames.quiet) == file
+  expect pixels_with(1, file, stage.view).size == if is_bolt_only { 0 } else { 144 * 108 }
+}
+
+test "the clouds light up where the bolt starts" {
+  stage = Stage.new(village(), 144, false)
+  (view, usual, moved) = (stage.view, village().start, Point { x: 3, y: 10 })
+
+  // This is the flash without its lines.
+  frame = Frame { ..frames.flash(grow(1)), links: 0 }
+  for (lit, dark) in [(usual, moved), (moved, usual)] {
+    file = stage.paint(grow_from(lit), frame)
+    expect light_at(file, view, view.place(lit)) > 600
+      and light_at(file, view, view.place(dark)) < 250
+  }
+}

@@ -83,14 +83,29 @@ pub fn Scenery.openness(self, x: Int, y: Int) -> F32 {
   open / F32(samples_per_pixel)
 }
 
-// Returns the light from a pixel of the sky and the town. `flash` is 1 when the bolt is brightest.
-pub fn Scenery.light(self, x: Int, y: Int, flash: F32) -> Rgb {
-  place = pixel_center(x, y)
-  distance = ((place - @start) * vec2(1, 1.5)).length() / F32(@view.size())
-  cloud_light = 0.012 + flash * (0.42 * exp(-distance * 6.0) + 3.0 * exp(-distance * 28.0))
+// The clouds are seen from below, so light spreads farther across them than up and down.
+fn Scenery.distance(self, place: Vec2, origin: Vec2) -> F32 {
+  ((place - origin) * vec2(1, 1.5)).length() / F32(@view.size())
+}
 
-  // The bolt leaves from a bright patch, even where the clouds happen to be thin.
-  cloud = @clouds.at(place) + 0.6 * exp(-distance * 45.0)
+// A bolt leaves from a bright patch, even where the clouds happen to be thin.
+fn bright_patch(distance: F32) -> F32 { 0.6 * exp(-distance * 45.0) }
+
+// Returns the light from a pixel of the sky and the town, for a bolt that starts at `origin`.
+// `flash` is 1 when the bolt is brightest.
+pub fn Scenery.light(self, x: Int, y: Int, flash: F32, origin: Vec2) -> Rgb {
+  place = pixel_center(x, y)
+  distance = @distance(place, origin)
+  flash_light = flash * (0.42 * exp(-distance * 6.0) + 3.0 * exp(-distance * 28.0))
+  cloud_light = 0.012 + flash_light
+
+  // Only the bolt's share of the light moves with it, so that the quiet sky never jumps.
+  var patch = bright_patch(distance)
+  if origin != @start {
+    patch = mix(bright_patch(@distance(place, @start)), patch, flash_light / cloud_light)
+  }
+
+  cloud = @clouds.at(place) + patch
   depth = place.y / F32(@view.height)
   sky = night.mix(horizon, depth * depth) * (1.0 + 1.6 * flash)
     + cloud_color * (cloud * cloud_light)

@@ -41,6 +41,10 @@ cmp out storm/tally.txt
 cat cues/bolt-00[1-4]-1-flash.ppm | cksum > checksum
 expect_text checksum '3475259789 11059264'
 
+# The clouds and the town, and the leading frames, are as they were before there were storms.
+cat storm/bolt-*.ppm | cksum > checksum
+expect_text checksum '2112739177 55296320'
+
 # The finest grid and the largest picture, on a narrow backdrop so that they take only seconds.
 printf 'backdrop 8 4096\ncloud 0,4096\n' > strip
 expect_exit 0 "$PROGRAM" strip --grid 4096 --size 16384 --focus 8 --bolts 1 --out largest
