@@ -1,6 +1,7 @@
 import random
 import shading { Vec2 }
 import ./bolt
+import ./channel { Node }
 import ./grid { Point }
 
 fn village() -> Scene {
@@ -240,4 +241,61 @@ test "the clouds light up where the bolt starts" {
     expect light_at(file, view, view.place(lit)) > 600
       and light_at(file, view, view.place(dark)) < 250
   }
+}
+
+test "a fade begins with the flash, and only dims, but never below the quiet scene" {
+  set_time_limit(120s)
+  (channel, is_first, length) = (grow(1), each(true, false), each(5, 6, 10, 12))
+  stage = Stage.new(village(), each(3, 96), each(false, true))
+  quiet = stage.paint(channel, frames.quiet)
+  var before = stage.paint(channel, frames.fading(channel, is_first, 0, length))
+  if is_first { expect before == stage.paint_flash(channel) }
+  for age in 1..length {
+    file = stage.paint(channel, frames.fading(channel, is_first, age, length))
+    expect file != before and every at in 0..file.size { quiet[at] <= file[at] <= before[at] }
+    before = file
+  }
+}
+
+test "the brightest window doesn't dim in a fade" {
+  set_time_limit(120s)
+  town = scene.parse("backdrop 24 24\ncloud 12,24\nroof Wall: 0,22 24,22", 24)
+  stage = Stage.new(town, 240, false)
+  channel = Channel.new(town.start)
+  quiet = stage.paint(channel, frames.quiet)
+  last = stage.paint(channel, frames.fading(channel, true, 4, 5))
+  expect quiet.has(130) and every at in 0..quiet.size { quiet[at] <= last[at] }
+}
+
+test "in a fading frame, the bolt is in one piece, and nothing outshines the main channel" {
+  set_time_limit(120s)
+  channel = grow(each(1..3))
+  frame = frames.fading(channel, true, each(1, 6, 11), 12)
+  size = each(20, 96)
+  Stage.new(village(), size, true).expect_one_piece(channel, frame)
+
+  stage = Stage.new(village(), size, false)
+  (view, file) = (stage.view, stage.paint(channel, frame))
+  (main, _) = drawn_places(channel, frame.links, view)
+  dimmest = main.map(place => light_at(file, view, place)).min() else panic("it has a link")
+  expect pixels_with(dimmest + 1, file, view).is_empty()
+}
+
+// Rebuilds a bolt as if it had grown no side branches.
+fn pruned(channel: Channel) -> Channel {
+  var bare = Channel.new(channel.nodes[0].at)
+  for index in brightness.main_channel(channel).reversed()[1..] {
+    expect bare.extend(Node { at: channel.nodes[index].at, parent: bare.tip() })
+  }
+
+  bare
+}
+
+test "a further flash and its fade look just like a bolt that has no side branches" {
+  (channel, age) = (grow(each(1..3)), each(0, 1, 4))
+  bare = pruned(channel)
+  stage = Stage.new(village(), 96, each(false, true))
+  expect bare.nodes.size < channel.nodes.size
+  expect stage.paint(channel, frames.fading(channel, false, age, 5))
+    == stage.paint(bare, frames.fading(bare, true, age, 5))
 }
