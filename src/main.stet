@@ -22,6 +22,7 @@ import ./view { Pixels }
 const batch_size = 64
 
 const tally_name = "tally.txt"
+const timing_name = "timing.txt"
 
 type Count = u32 where it >= 1, "has to be 1 or more"
 
@@ -67,12 +68,16 @@ fn read_scene(options: Options) -> Scene {
 }
 
 // Where a run saves, and how it paints.
-data Output { folder: Path, scene_file: Path, stage: Stage, leaders: u16 }
+data Output { folder: Path, scene_file: Path, sheet_file: Path?, stage: Stage, leaders: u16 }
 
 fn Output.path(self, name: Str) -> Path {
   path: Path = "{@folder}/{name}"
   if io.is_same_file(path, @scene_file) {
     fail BadInput { message: "{name} would replace the scene" }
+  }
+
+  if @sheet_file is some(file) and io.is_same_file(path, file) {
+    fail BadInput { message: "{name} would replace the cue sheet" }
   }
 
   path
@@ -96,6 +101,36 @@ fn Output.save_pictures(self, number: Int, channel: Channel) {
 
     name = "bolt-{number.zero_pad(3)}-{position.zero_pad("{last}".size)}-{title}.ppm"
     io.save(@path(name), @stage.paint(channel, frame))
+  }
+}
+
+fn frame_name(frame: Size) -> Text { "frame-{frame.zero_pad(5)}.ppm" }
+
+// Says whether a file is named as a frame that a storm of this length doesn't reach.
+fn is_frame_past(name: Str, frame_count: Size) -> Bool {
+  digits = name.strip_prefix("frame-")?.strip_suffix(".ppm") else return false
+  if digits.is_empty() or not digits.bytes.all(byte => byte.is_digit()) { return false }
+  frame = digits.parse_digits(10) else return true  // It's too large even to read.
+  frame >= frame_count
+}
+
+// Refuses a folder in which the storm would replace an input, or run on into an older one's frames.
+fn Output.check_storm(self, frame_count: Size) {
+  names = io.list_names(@folder) catch io.Error { reason: :missing, .. } { [] }
+  if names.first_where(name => is_frame_past(name, frame_count)) is some(name) {
+    fail BadInput { message: "the folder holds {name}, which is past this storm's last frame" }
+  }
+
+  for name in [tally_name, timing_name] { _ = @path(name) }
+  for frame in 0..frame_count { _ = @path(frame_name(frame)) }
+}
+
+fn Output.save_frames(self, played: Storm) {
+  quiet = played.paint(:quiet, @stage)
+  for frame in 0..played.timeline.frame_count() {
+    path = @path(frame_name(frame))
+    shot = played.timeline.shot(frame)
+    if shot is :quiet { io.save(path, quiet) } else { io.save(path, played.paint(shot, @stage)) }
   }
 }
 
@@ -140,14 +175,7 @@ fn run_bolts(town: Scene, options: Options, first: Int, count: Size, output: Out
   strikes
 }
 
-fn make_bolts(town: Scene, options: Options) -> Text {
-  output = options.out.map(out => Output {
-    folder: out.path(),
-    scene_file: options.scene.path(),
-    stage: Stage.new(town, options.size, options.bolt_only),
-    leaders: options.leaders,
-  })
-
+fn make_bolts(town: Scene, options: Options, output: Output?) -> Text {
   if output is some(folder) { folder.prepare() }
 
   strikes = run_bolts(town, options, options.first else 1, options.bolts else 4, output)
@@ -156,23 +184,41 @@ fn make_bolts(town: Scene, options: Options) -> Text {
   report
 }
 
-fn play_storm(town: Scene, options: Options, sheet_file: Path) -> Text {
+fn play_storm(town: Scene, options: Options, sheet_file: Path, output: Output?) -> Text {
   cues = sheet.parse(read_input(sheet_file), town, options.fps else 25, options.leaders)
+  if output is some(folder) { folder.check_storm(cues.timeline.frame_count()) }
+
   played = Storm.new(cues, Weather { town, focus: options.focus, seed: options.seed })
   objects = town.skyline.objects
   timing = played.timing_report(objects)
   strikes = played.tally(objects.size).report(objects)
+  if output is some(folder) {
+    folder.prepare()
+    io.remove(folder.path(timing_name))
+    folder.save_frames(played)
+    io.save(folder.path(timing_name), timing)
+    io.save(folder.path(tally_name), strikes)
+  }
+
   "{timing}\n{strikes}"
 }
 
 fn run(options: Options) {
   town = read_scene(options)
+  output = options.out.map(out => Output {
+    folder: out.path(),
+    scene_file: options.scene.path(),
+    sheet_file: options.storm?.path(),
+    stage: Stage.new(town, options.size, options.bolt_only),
+    leaders: options.leaders,
+  })
+
   report = if options.storm is some(file) {
-    play_storm(town, options, file.path()) catch sheet.Mistake(mistake) {
+    play_storm(town, options, file.path(), output) catch sheet.Mistake(mistake) {
       fail mistake_at(file.text(), mistake.line, mistake.message)
     }
   } else {
-    make_bolts(town, options)
+    make_bolts(town, options, output)
   }
 
   io.with_stdout(add => add(report))

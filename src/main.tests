@@ -340,3 +340,109 @@ test "options that don't go with a storm, or need one, exit with 2" with scenari
     }
   })
 }
+
+fn run_village(cues: Str, options: Str = "") -> CommandResult {
+  write_file("sheet", cues)
+  run_command("village {small} --storm sheet -o out {options}".trim())
+}
+
+fn saved_frame(frame: Int) -> List<u8> { saved("out/frame-{frame.zero_pad(5)}.ppm") }
+
+test "a storm's folder gets every frame, the timing and the tally" with scenarios {
+  set_time_limit(120s)
+  looks = each("--seed 7 --leaders 2", "--focus 1 --leaders 2 --bolt-only")
+  with_tool(() => {
+    result = run_village("at 0.2 flashes 2 thunder 0 bolt 3\nat 0.8 thunder 0 bolt 1", looks)
+    expect read_file("out/timing.txt") is some(timing)
+      and timing.ends_with("\n95 frames at 25 a second\n")
+      and read_file("out/tally.txt") is some(tally)
+      and result.stdout == "{timing}\n{tally}"
+    expect read_file_bytes("out/frame-00095.ppm") is none
+
+    expect run_command("village {small} {looks} -n 3 -o loose").exit_code == 0
+    for (first, number) in [(3, "003"), (18, "001")] {
+      for offset, name in ["1-leader", "2-leader", "3-flash"] {
+        expect saved_frame(first + offset) == saved("loose/bolt-{number}-{name}.ppm")
+      }
+    }
+
+    light = List.filled_by(95, frame => saved_frame(frame).sum(value => Int(value)))
+    for flash in [5, 10, 20] {
+      expect every frame in flash..flash + 4 { light[frame] > light[frame + 1] > light[0] }
+    }
+
+    expect light[9] < light[10] < light[5]
+    for frame in 0..95 {
+      expect (saved_frame(frame) == saved_frame(0)) == not (frame is 3..=14 | 18..=24)
+    }
+  })
+}
+
+test "a cue from elsewhere shows a moved scene's bolt, under the unmoved clouds" with scenarios {
+  set_time_limit(120s)
+  moved = scene.parse(village.replace("cloud 8,11", "cloud 3,8"), 16)
+  channel = numbered_bolt(moved, 1.8, 1, 2).channel
+  [unmoved_clouds, moved_clouds] = [scene.parse(village, 16), moved].map(
+    town => Stage.new(town, 32, false).paint(channel, frames.flash(channel))
+  ) else panic("two")
+
+  with_tool(() => {
+    expect run_village("at 0.16 from 3,8 thunder 0 bolt 2").exit_code == 0
+    expect saved_frame(4) == unmoved_clouds and unmoved_clouds != moved_clouds
+  })
+}
+
+test "a storm that's refused changes no file" with scenarios {
+  set_time_limit(120s)
+  (cues, inputs, message) = each(
+    ("at 1 bolt 0", "village --storm sheet", "sheet:1:"),
+    ("at 2 bolt 1\nat 3 from 12,6 on Barn", "village --storm sheet", "sheet:2:"),
+    ("at 1 bolt 1", "village --storm sheet", "frame-00113.ppm, which is past"),
+    ("at 2 bolt 1", "out/frame-00113.ppm --storm sheet", "frame-00113.ppm would replace the scene"),
+    ("at 2 bolt 1", "village --storm out/timing.txt", "timing.txt would replace the cue sheet"),
+  )
+  with_tool(() => {
+    files = [
+      ("sheet", cues),
+      ("out/frame-00113.ppm", village),
+      ("out/timing.txt", cues),
+      ("out/tally.txt", "from an earlier run"),
+    ]
+    for (path, text) in files { write_file(path, text) }
+    result = run_command("{inputs} {small} -o out")
+    expect result.exit_code == 2 and result.stdout == "" and result.stderr.contains(message)
+    expect files.all(((path, text)) => read_file(path) == text)
+    expect read_file_bytes("out/frame-00000.ppm") is none
+  })
+}
+
+expect [
+  "frame-00113.ppm", "frame-113.ppm", "frame-100000.ppm", "frame-99999999999999999999.ppm",
+].all(name => is_frame_past(name, 113))
+
+expect not ["frame-00112.ppm", "frame-.ppm", "frame-+200.ppm", "frame-00200.png", "00200.ppm"].any(
+  name => is_frame_past(name, 113)
+)
+
+test "a storm replaces the frames that it reaches, and leaves other pictures" with scenarios {
+  set_time_limit(120s)
+  with_tool(() => {
+    for name in ["frame-00112.ppm", "bolt-001-5-flash.ppm"] { write_file("out/{name}", "earlier") }
+    expect run_village("at 1 bolt 1").exit_code == 0
+    expect saved_frame(112) == saved_frame(0) and read_file("out/bolt-001-5-flash.ppm") == "earlier"
+  })
+}
+
+test "a frame that can't be saved exits with 3, and leaves no old timing or tally" with scenarios {
+  with_tool(() => {
+    for name in ["tally.txt", "timing.txt", "frame-00002.ppm/in-the-way"] {
+      write_file("out/{name}", "from an earlier run")
+    }
+
+    result = run_village("at 1 bolt 1")
+    expect result.exit_code == 3
+      and result.stderr.contains("frame-00002.ppm")
+      and result.stdout == ""
+    expect read_file("out/tally.txt") is none and read_file("out/timing.txt") is none
+  })
+}

@@ -1,11 +1,13 @@
-// A cue sheet with its bolts grown, and what's printed about it.
+// A cue sheet with its bolts grown, and what's printed and shown of it.
 import parallel
 import ./bolt { Bolt }
 import ./casting { Weather }
+import ./frames
+import ./picture { Stage }
 import ./sheet { Sheet }
 import ./skyline { Object }
 import ./tally { Tally }
-import ./timeline { Timeline }
+import ./timeline { Shot, Timeline, flash_length }
 
 // There's a number and a bolt for each of the timeline's cues.
 pub data Storm { timeline: Timeline, numbers: List<Int>, bolts: List<Bolt> }
@@ -35,4 +37,18 @@ pub fn Storm.tally(self, object_count: Size) -> Tally {
   var strikes = Tally.new(object_count)
   for cue, number in @numbers { strikes.record(number, @bolts[cue].struck) }
   strikes
+}
+
+pub fn Storm.paint(self, shot: Shot, stage: Stage) -> List<u8> {
+  match shot {
+    :quiet => stage.paint(@bolts[0].channel, frames.quiet)
+    :leader(cue, number) => {
+      channel = @bolts[cue].channel
+      stage.paint(channel, frames.leader(channel, number, @timeline.leaders, stage.view))
+    }
+    :flash(cue, is_first, age) => {
+      channel = @bolts[cue].channel
+      stage.paint(channel, frames.fading(channel, is_first, age, flash_length(@timeline.rate)))
+    }
+  }
 }
