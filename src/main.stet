@@ -13,6 +13,7 @@ import ./grid { Span }
 import ./picture { Stage }
 import ./scene { Scene }
 import ./sheet
+import ./soundtrack
 import ./storm { Storm }
 import ./tally { Tally }
 import ./timeline { Rate }
@@ -23,6 +24,7 @@ const batch_size = 64
 
 const tally_name = "tally.txt"
 const timing_name = "timing.txt"
+const sound_name = "thunder.wav"
 
 type Count = u32 where it >= 1, "has to be 1 or more"
 
@@ -121,7 +123,7 @@ fn Output.check_storm(self, frame_count: Size) {
     fail BadInput { message: "the folder holds {name}, which is past this storm's last frame" }
   }
 
-  for name in [tally_name, timing_name] { _ = @path(name) }
+  for name in [tally_name, timing_name, sound_name] { _ = @path(name) }
   for frame in 0..frame_count { _ = @path(frame_name(frame)) }
 }
 
@@ -196,6 +198,7 @@ fn play_storm(town: Scene, options: Options, sheet_file: Path, output: Output?) 
     folder.prepare()
     io.remove(folder.path(timing_name))
     folder.save_frames(played)
+    io.save(folder.path(sound_name), soundtrack.wav(played.sound()))
     io.save(folder.path(timing_name), timing)
     io.save(folder.path(tally_name), strikes)
   }

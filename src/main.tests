@@ -2,6 +2,7 @@
 import crc
 import random
 import server/scenarios { CommandResult, read_file, read_file_bytes, run_command, write_file }
+import ./thunder
 
 const village = """
   backdrop 16 12
@@ -400,12 +401,14 @@ test "a storm that's refused changes no file" with scenarios {
     ("at 1 bolt 1", "village --storm sheet", "frame-00113.ppm, which is past"),
     ("at 2 bolt 1", "out/frame-00113.ppm --storm sheet", "frame-00113.ppm would replace the scene"),
     ("at 2 bolt 1", "village --storm out/timing.txt", "timing.txt would replace the cue sheet"),
+    ("at 2 bolt 1", "village --storm out/thunder.wav", "thunder.wav would replace the cue sheet"),
   )
   with_tool(() => {
     files = [
       ("sheet", cues),
       ("out/frame-00113.ppm", village),
       ("out/timing.txt", cues),
+      ("out/thunder.wav", cues),
       ("out/tally.txt", "from an earlier run"),
     ]
     for (path, text) in files { write_file(path, text) }
@@ -444,5 +447,43 @@ test "a frame that can't be saved exits with 3, and leaves no old timing or tall
       and result.stderr.contains("frame-00002.ppm")
       and result.stdout == ""
     expect read_file("out/tally.txt") is none and read_file("out/timing.txt") is none
+  })
+}
+
+fn saved_sound() -> List<i16> {
+  file = saved("out/thunder.wav")
+  List.filled_by(
+    (file.size - 44) / 2,
+    at => i16.wrap(file.le16(44 + 2 * at) else panic("it's there")),
+  )
+}
+
+test "each thunder is its own bolt's, from its frame on, with silence elsewhere" with scenarios {
+  set_time_limit(120s)
+  rate = each(24, 25, 30, 50, 60)
+  town = scene.parse(village, 16)
+  var expected = List.filled(8 * 48_000, i32(0))
+  for (second, number, delay) in [(5, 7, 4.0), (2, 3, 0.0)] {
+    sound = thunder.samples(number, numbered_bolt(town, 1.8, 1, number).channel, delay)
+    for at, sample in sound { expected[second * 48_000 + at] = sample }
+  }
+
+  with_tool(() => {
+    result = run_village("at 1 thunder 4 bolt 7\nat 2 thunder 0 bolt 3", "--fps {rate}")
+    expect result.stdout.contains("\n{8 * rate} frames at {rate} a second\n")
+    expect saved_sound().map(sample => i32(sample)) == expected
+  })
+}
+
+test "twenty-six thunders at once don't clip" with scenarios {
+  set_time_limit(120s)
+  cues = List.filled_by(26, cue => {
+    "at {(F64(cue) * 0.4).to_fixed(1)} thunder {(F64(25 - cue) * 0.4).to_fixed(1)} bolt {cue + 1}"
+  })
+
+  with_tool(() => {
+    expect run_village(cues.join("\n"), "--leaders 0").exit_code == 0
+    sizes = saved_sound().map(sample => Int(sample).abs())
+    expect sizes.max() == 29_204 and sizes.count(size => size == 29_204) == 1
   })
 }

@@ -1,4 +1,4 @@
-// A cue sheet with its bolts grown, and what's printed and shown of it.
+// A cue sheet with its bolts grown, and what's printed, shown and heard of it.
 import parallel
 import ./bolt { Bolt }
 import ./casting { Weather }
@@ -6,7 +6,9 @@ import ./frames
 import ./picture { Stage }
 import ./sheet { Sheet }
 import ./skyline { Object }
+import ./soundtrack
 import ./tally { Tally }
+import ./thunder
 import ./timeline { Shot, Timeline, flash_length }
 
 // There's a number and a bolt for each of the timeline's cues.
@@ -51,4 +53,18 @@ pub fn Storm.paint(self, shot: Shot, stage: Stage) -> List<u8> {
       stage.paint(channel, frames.fading(channel, is_first, age, flash_length(@timeline.rate)))
     }
   }
+}
+
+// Returns the samples of all the thunder, which last exactly as long as the frames.
+pub fn Storm.sound(self) -> List<i16> {
+  rate = @timeline.rate
+  samples_per_frame = thunder.sample_rate / rate
+  var track = List.filled(@timeline.frame_count() * samples_per_frame, i32(0))
+  for cue, timing in @timeline.timings {
+    delay = F64(timing.thunder - timing.flashes[0]) / F64(rate)
+    sound = thunder.samples(@numbers[cue], @bolts[cue].channel, delay)
+    soundtrack.mix(edit track, timing.thunder * samples_per_frame, sound)
+  }
+
+  soundtrack.fit(track)
 }

@@ -9,7 +9,7 @@ pub const sample_rate = 48_000
 pub const length = thunder_seconds * sample_rate
 
 // The root mean square of a thunder that has no delay. It leaves room for the crack's peaks.
-const near_loudness = 2600.0
+const near_loudness = 1600.0
 
 // The rumble swells to a new level this many times a second.
 const rolls_per_second = 7

@@ -1,0 +1,38 @@
+// Mixes sounds into one track, and writes it as a WAV file.
+import ./thunder { sample_rate }
+
+// This is a decibel below the most that 16 bits hold, since playback can overshoot between samples.
+const ceiling = 29_204
+
+// The track's samples are wider than the file's, so that no sum is cut short.
+pub fn mix(edit track: [i32], start: Size, sound: [i32]) {
+  require start + sound.size <= track.size
+
+  for offset, sample in sound { track[start + offset] += sample }
+}
+
+// Turns the whole track down if it's too loud anywhere, which distorts nothing and keeps the
+// sounds' balance. It's never turned up, or far thunder would be as loud as near.
+pub fn fit(track: [i32]) -> List<i16> {
+  var peak = ceiling
+  for sample in track { peak = max(peak, Int(sample).abs()) }
+  track.map(sample => i16(Int(sample) * ceiling / peak))
+}
+
+pub fn wav(samples: [i16]) -> List<u8> {
+  data_size = u32(2 * samples.size)
+  var file = copy "RIFF".bytes
+  file.put_le32(36 + data_size)  // what follows
+  file.extend("WAVEfmt ")
+  file.put_le32(16)  // the format's size
+  file.put_le16(1)   // PCM
+  file.put_le16(1)   // channels
+  file.put_le32(sample_rate)
+  file.put_le32(2 * sample_rate)  // bytes a second
+  file.put_le16(2)                // bytes a sample
+  file.put_le16(16)               // bits a sample
+  file.extend("data")
+  file.put_le32(data_size)
+  for sample in samples { file.put_le16(u16.wrap(sample)) }
+  file
+}
