@@ -41,6 +41,8 @@ fn faded(last: u8, age: Size, length: Size) -> u8 {
 // further flash runs down the channel that the first one opened, and lights no side branch.
 pub fn fading(channel: Channel, is_first: Bool, age: Size, length: Size) -> Frame {
   require age < length, length >= 2
+  claim result.links == channel.nodes.size - 1
+  claim if not is_first { result.exposure.branch_limit == 0 }
 
   left = F32(length - age) / F32(length)
   exposure = Exposure {

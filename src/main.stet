@@ -163,7 +163,7 @@ fn run_bolts(town: Scene, options: Options, first: Int, count: Size, output: Out
     batch = grow_bolts(town, options.focus, options.seed, next, min(batch_size, end - next))
     for offset, grown in batch {
       invariant strikes.rows.sum(row => row.size) == next + offset - first
-      invariant every number in first..first + offset {
+      invariant every number in first..next + offset {
         strikes.rows[numbered_bolt(town, options.focus, options.seed, number).struck].has(number)
       }
 
@@ -187,6 +187,12 @@ fn make_bolts(town: Scene, options: Options, output: Output?) -> Text {
 }
 
 fn play_storm(town: Scene, options: Options, sheet_file: Path, output: Output?) -> Text {
+  // No file changes until the folder has been checked, and every cue has its bolt.
+  claim before io.make_folders(_) { Output.check_storm returned _ and Storm.new returned _ }
+  claim before io.remove(_, _) { Output.check_storm returned _ and Storm.new returned _ }
+  claim before io.save(_, _, _) { Output.check_storm returned _ and Storm.new returned _ }
+  claim never uses files except [files.read, io.make_folders, io.remove, io.save]
+
   cues = sheet.parse(read_input(sheet_file), town, options.fps else 25, options.leaders)
   if output is some(folder) { folder.check_storm(cues.timeline.frame_count()) }
 

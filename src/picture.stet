@@ -50,6 +50,12 @@ pub fn Stage.paint(self, channel: Channel, frame: Frame) -> List<u8> {
     }
   }
 
+  claim before strokes.draw(drawn, _) {
+    every stroke in drawn {
+      stroke.level == full or stroke.level <= frame.exposure.branch_limit
+    }
+  }
+
   claim before haze.glow(glowing, _, _) { strokes.draw(glowing, _) called }
 
   (view, exposure) = (@view, frame.exposure)

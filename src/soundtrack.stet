@@ -7,6 +7,10 @@ const ceiling = 29_204
 // The track's samples are wider than the file's, so that no sum is cut short.
 pub fn mix(edit track: [i32], start: Size, sound: [i32]) {
   require start + sound.size <= track.size
+  claim every at in 0..track.size {
+    track[at]
+      == (old track)[at] + if start <= at < start + sound.size { sound[at - start] } else { 0 }
+  }
 
   for offset, sample in sound { track[start + offset] += sample }
 }
@@ -14,6 +18,16 @@ pub fn mix(edit track: [i32], start: Size, sound: [i32]) {
 // Turns the whole track down if it's too loud anywhere, which distorts nothing and keeps the
 // sounds' balance. It's never turned up, or far thunder would be as loud as near.
 pub fn fit(track: [i32]) -> List<i16> {
+  claim result.size == track.size
+  claim every sample in result { -32_767 < sample < 32_767 }
+  claim every at, sample in track {
+    if sample == 0 { result[at] == 0 }
+  }
+
+  claim if track.all(sample => -ceiling <= sample <= ceiling) {
+    every at, sample in track { result[at] == sample }
+  }
+
   var peak = ceiling
   for sample in track { peak = max(peak, Int(sample).abs()) }
   track.map(sample => i16(Int(sample) * ceiling / peak))

@@ -16,6 +16,21 @@ pub data Storm { timeline: Timeline, numbers: List<Int>, bolts: List<Bolt> }
   where numbers.size == timeline.timings.size and bolts.size == numbers.size
 
 pub fn Storm.new(sheet: Sheet, weather: Weather) -> Storm {
+  claim if succeeds {
+    identical(result.timeline, sheet.timeline) and result.bolts.size == sheet.cues.size
+  }
+
+  // Each cue plays the bolt of its number, from its starting place, and that strikes what it named.
+  claim if succeeds {
+    every index, cue in sheet.cues {
+      identical(result.bolts[index], weather.grow(cue.start, result.numbers[index]))
+        and match cue.choice {
+          :bolt(named) => result.numbers[index] == named
+          :on(object) => result.bolts[index].struck == object
+        }
+    }
+  }
+
   cues = sheet.cues
   numbers = casting.choose_numbers(cues, weather)
   bolts = parallel.filled_by(cues.size, cue => weather.grow(cues[cue].start, numbers[cue]))
@@ -36,6 +51,9 @@ pub fn Storm.timing_report(self, objects: [Object]) -> Text {
 
 // A bolt counts once, however often it flashes.
 pub fn Storm.tally(self, object_count: Size) -> Tally {
+  claim result.rows.size == object_count and result.rows.sum(row => row.size) == @numbers.size
+  claim every cue, number in @numbers { result.rows[@bolts[cue].struck].has(number) }
+
   var strikes = Tally.new(object_count)
   for cue, number in @numbers { strikes.record(number, @bolts[cue].struck) }
   strikes
@@ -57,6 +75,8 @@ pub fn Storm.paint(self, shot: Shot, stage: Stage) -> List<u8> {
 
 // Returns the samples of all the thunder, which last exactly as long as the frames.
 pub fn Storm.sound(self) -> List<i16> {
+  claim result.size * @timeline.rate == @timeline.frame_count() * 48_000
+
   rate = @timeline.rate
   samples_per_frame = thunder.sample_rate / rate
   var track = List.filled(@timeline.frame_count() * samples_per_frame, i32(0))

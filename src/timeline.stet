@@ -64,6 +64,8 @@ pub fn Timeline.new(rate: Rate, leaders: u16) -> Timeline {
 
 // Adds the next frame, unless it would be the fourth flash in a second.
 fn Timeline.push(edit self, shot: Shot) {
+  claim if succeeds { @shots == old @shots + [shot] }
+
   recent = @shots.last_items(@rate - 1).count(earlier => earlier.is_flash())
   if shot.is_flash() and recent >= max_flashes_a_second { fail Clash.fourth_flash }
   @shots.push(shot)
@@ -71,6 +73,24 @@ fn Timeline.push(edit self, shot: Shot) {
 
 // Adds the next cue. A refusal may leave some of its frames behind, and so ends the sheet.
 pub fn Timeline.add(edit self, pace: Pace) {
+  // Its frames come after all earlier ones, which stay as they were.
+  claim if succeeds {
+    @timings.size == old @timings.size + 1
+      and (old @timings).is_prefix_of(@timings)
+      and (old @shots).is_prefix_of(@shots)
+  }
+
+  // Each flash that was asked for is listed, and shown in the frame that's listed.
+  claim if succeeds {
+    @timings.last() is some(timing)
+      and timing.first >= old @shots.size
+      and timing.flashes.size == pace.flashes
+      and every repeat, frame in timing.flashes {
+        frame == nearest_frame(pace.at, @rate) + repeat * flash_length(@rate)
+          and @shot(frame).is_flash()
+      }
+  }
+
   cue = @timings.size
   flash = nearest_frame(pace.at, @rate)
   first = Size.of(flash - @leaders) else fail Clash.before_start
@@ -90,11 +110,38 @@ pub fn Timeline.add(edit self, pace: Pace) {
 
 // The storm ends when all thunder has, and the last to end needn't be the last cue's.
 pub fn Timeline.frame_count(self) -> Size {
-  var count: Size = 0
-  for timing in @timings { count = max(count, timing.thunder + thunder_seconds * @rate) }
-  count
+  claim every timing in @timings { timing.thunder + 3 * @rate <= result }
+  claim @timings.is_empty() or any timing in @timings { timing.thunder + 3 * @rate == result }
+
+  @timings.map(timing => timing.thunder + thunder_seconds * @rate).max() else 0
 }
 
 pub fn Timeline.shot(self, frame: Size) -> Shot {
   if frame < @shots.size { @shots[frame] } else { :quiet }
+}
+
+// Of any four flashes that are shown, the last is a second or more after the first.
+pub proof fn is_safe_to_watch(timeline: Timeline, a: Size, b: Size, c: Size, d: Size) {
+  require a < b < c < d
+  require timeline.shot(a) is :flash(_, _, 0) and timeline.shot(b) is :flash(_, _, 0)
+  require timeline.shot(c) is :flash(_, _, 0) and timeline.shot(d) is :flash(_, _, 0)
+  claim d - a >= timeline.rate
+
+  // Otherwise, the second that ends with the last of them would count all four.
+  from = max(d + 1 - timeline.rate, 0)
+  if from <= a {
+    counts_flash(timeline.shots, from, a, b)
+    counts_flash(timeline.shots, from, b, c)
+    counts_flash(timeline.shots, from, c, d)
+    counts_flash(timeline.shots, from, d, d + 1)
+  }
+}
+
+proof fn counts_flash(shots: [Shot], from: Int, at: Int, end: Int) {
+  require 0 <= from <= at < end <= shots.size and shots[at].is_flash()
+  claim shots[from..end].count(shot => shot.is_flash())
+    > shots[from..at].count(shot => shot.is_flash())
+  decreases end
+
+  if end > at + 1 { counts_flash(shots, from, at, end - 1) }
 }
