@@ -127,7 +127,8 @@ pub proof fn is_safe_to_watch(timeline: Timeline, a: Size, b: Size, c: Size, d: 
   require timeline.shot(c) is :flash(_, _, 0) and timeline.shot(d) is :flash(_, _, 0)
   claim d - a >= timeline.rate
 
-  // Otherwise, the second that ends with the last of them would count all four.
+  // Otherwise, the second that ends with the last of them would count all four. Each of these
+  // steps counts one.
   from = max(d + 1 - timeline.rate, 0)
   if from <= a {
     counts_flash(timeline.shots, from, a, b)
