@@ -1,8 +1,8 @@
 # Notes
 
 ## Open questions about the spec
-- **Is a thunder's delay rounded by itself?** Here it is, and it's counted from the flash's frame, so
-  one delay is the same gap in every cue. `at 6.5` at 25 a second flashes in frame 163 and thunders
+- **Is a thunder's delay rounded by itself?** Here it is, and it's counted from the flash's frame,
+  so one delay is the same gap in every cue. `at 6.5` at 25 a second flashes in frame 163 and thunders
   13 later, in 176. Rounding the sum, 7 seconds, would give 175. The ticket's cases fit both.
 - **Do leading frames count toward the three flashes in a second?** Here they don't, since they're
   faint and only grow brighter up to their flash.
