@@ -1,11 +1,10 @@
 # Notes
 
 ## Open questions about the spec
-- **Is a thunder's delay rounded by itself?** Here it is, and it's counted from the flash's frame,
-  so one delay is the same gap in every cue. `at 6.5` at 25 a second flashes in frame 163 and thunders
-  13 later, in 176. Rounding the sum, 7 seconds, would give 175. The ticket's cases fit both.
-- **Do leading frames count toward the three flashes in a second?** Here they don't, since they're
-  faint and only grow brighter up to their flash.
+- **Should a loop be refused if it flashes too fast across its join?** The ticket lists no such
+  refusal, but the audience sees the loop's end and its beginning within one second, and rule 9 is
+  there to prevent seizures. So here it's refused, at the line of the late cue that adds the fourth
+  flash, though the same sheet plays without `--loop`. A longer loop mends it.
 
 ## Rules that must always hold
 1. Every lit branch connects back to the cloud by exactly one path, and a picture shows the bolt in
@@ -22,11 +21,15 @@
    little to the left (50.8% on a symmetric scene), and the voltage at the tip runs up to 18% high.
 7. A leading frame never shows the contact.
 8. Growth comes to an end.
-9. No second of a storm has more than three flashes, wherever that second begins.
+9. No second of a storm has more than three flashes, wherever that second begins. That includes a
+   second that spans a loop's join. Leading frames don't count as flashes.
 10. Every frame of a storm, fading ones too, keeps rules 1, 4 and 7.
 11. The same inputs give the same frames and sound.
 12. Thunder never clips.
 13. A storm that's refused changes no file, and no run removes an earlier run's pictures.
+14. When a loop is played end to end, every thunder is heard whole, with no gap or click at the join.
+15. A loop has exactly the frames that its length rounds to, and its sound is exactly as long. Each
+    cue has the same bolt, frames and pictures as without `--loop`, so light never comes round.
 
 ## Other rules that a user would notice
 - Measurements move to the nearest point of the grid, and the skyline is drawn from those points.
@@ -52,6 +55,9 @@
   removes the old tally first and saves the new one last, so a run that fails leaves none. A storm
   does the same with `timing.txt`. A run that would replace its scene or its sheet is refused.
 - A time in a cue is digits, with or without a point. It has no sign and no exponent.
+- A thunder's delay is rounded by itself, and counted from the flash's frame. So `at 6.5` at 25 a
+  second flashes in frame 163, and thunders 13 later, in 176.
+- A loop's length has to be from 3 to 600 as it's written, before it's rounded to frames.
 - After `on`, the rest of the line is the name, just as the tally spells it. `open ground` is one.
 - A bolt's number is used once in a storm, even by cues with different starting places.
 - A sheet's first bad line is the one reported, except that bolts are only looked for once the whole
@@ -59,6 +65,7 @@
 - Any `frame-N.ppm` counts as a frame in the folder, however many digits N has.
 - A fade ends on a dull violet, and nothing in it is darker than in the quiet scene.
 - A thunder's sound depends only on its bolt's number and shape, and on its delay in whole frames.
-  If thunders add up to more than the file can hold, the whole track is turned down evenly.
+  If thunders add up to more than the file can hold, the whole track is turned down evenly. In a
+  loop, that goes by the sum after the thunder has come round.
 - The spec gives no limits. `--grid` stops at 4,096, where a bolt takes hours, `--size` at 16,384,
   where a picture takes up to a gigabyte, and `--leaders` at 65,535.
