@@ -7,6 +7,9 @@ pub type Rate = Int where it is 24 | 25 | 30 | 50 | 60, "has to be 24, 25, 30, 5
 pub type Time = Int where 0 <= it <= 600_000
 pub type Delay = Int where 0 <= it <= 10_000
 
+// Even the shortest loop holds a whole thunder.
+pub type LoopTime = Int where 3000 <= it <= 600_000
+
 pub type FlashCount = Int where 1 <= it <= 3
 
 pub const thunder_seconds = 3
@@ -17,7 +20,7 @@ const max_flashes_a_second = 3
 // What a cue asks for.
 pub data Pace { at: Time, flashes: FlashCount = 1, thunder: Delay = 500 }
 
-// The frames that a cue got.
+// The frames that a cue got. `thunder` counts on past the end of a loop, so it keeps its delay.
 pub data Timing { first: Size, last: Size, flashes: List<Size>, thunder: Size }
 
 // What one frame shows. `cue` is a position on the sheet, and `age` is 0 in the flash itself, and
@@ -27,6 +30,7 @@ pub type Shot = quiet | leader(cue: Size, number: u16) | flash(cue: Size, is_fir
 pub table Clash | message: Str {
   before_start  | "this cue's leading frames would begin before frame 0"
   overlap       | "this cue's frames have to begin after the previous cue's last"
+  past_loop     | "this cue's frames run past the loop's last"
   fourth_flash  | "this makes four flashes within a second, and fast flashing can cause seizures"
 }
 
@@ -50,21 +54,28 @@ pub fn flash_length(rate: Rate) -> Size {
 pub type Timeline {
   pub readonly rate: Rate,
   pub readonly leaders: u16,
+  pub readonly loop_frames: Size?,
   pub readonly timings: List<Timing>,
   shots: List<Shot>,
 }
+  // A loop holds a whole thunder, and all of its cues' light.
+  claim if @loop_frames is some(length) { 3 * @rate <= length and @shots.size <= length }
+
   // No second has more than three flashes, wherever it begins.
   claim every end in 0..=@shots.size {
     @shots[max(end - @rate, 0)..end].count(shot => shot.is_flash()) <= 3
   }
 
-pub fn Timeline.new(rate: Rate, leaders: u16) -> Timeline {
-  Timeline { rate, leaders, timings: [], shots: [] }
+pub fn Timeline.new(rate: Rate, leaders: u16, loop_time: LoopTime? = none) -> Timeline {
+  loop_frames = loop_time.map(time => nearest_frame(time, rate))
+  Timeline { rate, leaders, loop_frames, timings: [], shots: [] }
 }
 
-// Adds the next frame, unless it would be the fourth flash in a second.
+// Adds the next frame, unless the loop is full or it would be the fourth flash in a second.
 fn Timeline.push(edit self, shot: Shot) {
   claim if succeeds { @shots == old @shots + [shot] }
+
+  if @loop_frames == @shots.size { fail Clash.past_loop }
 
   recent = @shots.last_items(@rate - 1).count(earlier => earlier.is_flash())
   if shot.is_flash() and recent >= max_flashes_a_second { fail Clash.fourth_flash }
@@ -108,15 +119,30 @@ pub fn Timeline.add(edit self, pace: Pace) {
   @timings.push(Timing { first, last: @shots.size - 1, flashes, thunder })
 }
 
-// The storm ends when all thunder has, and the last to end needn't be the last cue's.
+// Unless it's a loop, the storm ends when all thunder has, and the last to end needn't be the last
+// cue's.
 pub fn Timeline.frame_count(self) -> Size {
-  claim every timing in @timings { timing.thunder + 3 * @rate <= result }
-  claim @timings.is_empty() or any timing in @timings { timing.thunder + 3 * @rate == result }
+  claim if @loop_frames is some(length) { result == length }
+  claim if @loop_frames is none {
+    every timing in @timings { timing.thunder + 3 * @rate <= result }
+  }
 
+  claim if @loop_frames is none {
+    @timings.is_empty() or any timing in @timings { timing.thunder + 3 * @rate == result }
+  }
+
+  if @loop_frames is some(length) { return length }
   @timings.map(timing => timing.thunder + thunder_seconds * @rate).max() else 0
 }
 
-pub fn Timeline.shot(self, frame: Size) -> Shot {
+// Returns which of the storm's frames is playing, once so many have been played.
+pub fn Timeline.frame_at(self, played: Size) -> Size {
+  if @loop_frames is some(length) { played % length } else { played }
+}
+
+// Returns what's shown once so many frames have been played, through any number of repeats.
+pub fn Timeline.shot(self, played: Size) -> Shot {
+  frame = @frame_at(played)
   if frame < @shots.size { @shots[frame] } else { :quiet }
 }
 

@@ -1,5 +1,5 @@
-fn laid_out(rate: Rate, leaders: u16, paces: [Pace]) -> Timeline {
-  var timeline = Timeline.new(rate, leaders)
+fn laid_out(rate: Rate, leaders: u16, paces: [Pace], loop_time: LoopTime? = none) -> Timeline {
+  var timeline = Timeline.new(rate, leaders, loop_time)
   for pace in paces { timeline.add(pace) }
   timeline
 }
@@ -44,6 +44,28 @@ test "a fourth flash has to be a whole second after the first" {
 
   // Here it's the cue's last flash that's one too many.
   expect laid_out(25, 0, [Pace { at: 0 }, Pace { at: 560, flashes: 3 }]) fails :fourth_flash
+}
+
+test "a loop has the frames that its length rounds to, whenever its thunder ends" {
+  (rate, time, frames) =
+    each((25, 3000, 75), (25, 4979, 124), (25, 4980, 125), (60, 600_000, 36_000))
+  expect laid_out(rate, 4, [Pace { at: 1000, thunder: 10_000 }], time).frame_count() == frames
+}
+
+test "a loop shows the same again, and late thunder comes round as often as it takes" {
+  paces = [Pace { at: 1500, thunder: 10_000 }, Pace { at: 2000, thunder: 1000 }]
+  (once, looped) = (laid_out(30, 4, paces), laid_out(30, 4, paces, 3000))
+  expect looped.timings == once.timings
+  expect looped.timings.map(timing => looped.frame_at(timing.thunder)) == [75, 0]
+  expect every frame in 0..90 { looped.shot(frame) == once.shot(frame) }
+  expect every frame in 0..180 { looped.shot(frame + 90) == looped.shot(frame) }
+}
+
+test "a cue may end in a loop's last frame, but no light comes round" {
+  expect laid_out(25, 4, [Pace { at: 4800 }], 5000).timings[0].last == 124
+  expect laid_out(25, 4, [Pace { at: each(4840, 5000, 5160, 600_000) }], 5000) fails :past_loop
+  expect laid_out(25, 4, [Pace { at: 4800, flashes: 2 }], 5000) fails :past_loop
+  expect laid_out(25, 4, [Pace { at: 120 }], 5000) fails :before_start
 }
 
 type Gap = Int where 0 <= it <= 1200
