@@ -32,6 +32,7 @@ pub table Clash | message: Str {
   overlap       | "this cue's frames have to begin after the previous cue's last"
   past_loop     | "this cue's frames run past the loop's last"
   fourth_flash  | "this makes four flashes within a second, and fast flashing can cause seizures"
+  fast_join     | "as the loop repeats, this makes four flashes in a second, and risks seizures"
 }
 
 pub fn Shot.is_flash(self) -> Bool { self is :flash(_, _, 0) }
@@ -50,6 +51,15 @@ pub fn flash_length(rate: Rate) -> Size {
   rate.ceil_div(5)
 }
 
+// Counts the flashes in the second that's a loop's last `tail` frames, and then its first ones.
+fn flashes_across_join(shots: [Shot], length: Size, rate: Rate, tail: Size) -> Size {
+  require tail < rate <= length
+
+  ending = shots[min(length - tail, shots.size)..]
+  beginning = shots.first_items(rate - tail)
+  ending.count(shot => shot.is_flash()) + beginning.count(shot => shot.is_flash())
+}
+
 // `shots` ends with the last cue's light, and the quiet frames after it aren't kept.
 pub type Timeline {
   pub readonly rate: Rate,
@@ -66,6 +76,11 @@ pub type Timeline {
     @shots[max(end - @rate, 0)..end].count(shot => shot.is_flash()) <= 3
   }
 
+  // Nor has a second that spans a loop's join.
+  claim if @loop_frames is some(length) {
+    every tail in 1..@rate { flashes_across_join(@shots, length, @rate, tail) <= 3 }
+  }
+
 pub fn Timeline.new(rate: Rate, leaders: u16, loop_time: LoopTime? = none) -> Timeline {
   loop_frames = loop_time.map(time => nearest_frame(time, rate))
   Timeline { rate, leaders, loop_frames, timings: [], shots: [] }
@@ -79,6 +94,15 @@ fn Timeline.push(edit self, shot: Shot) {
 
   recent = @shots.last_items(@rate - 1).count(earlier => earlier.is_flash())
   if shot.is_flash() and recent >= max_flashes_a_second { fail Clash.fourth_flash }
+
+  // Near a loop's end, the frames that follow this one are already known: they're the first ones.
+  if shot.is_flash() and @loop_frames is some(length) {
+    for tail in length - @shots.size..@rate {
+      nearby = flashes_across_join(@shots, length, @rate, tail)
+      if nearby >= max_flashes_a_second { fail Clash.fast_join }
+    }
+  }
+
   @shots.push(shot)
 }
 

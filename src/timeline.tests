@@ -68,6 +68,16 @@ test "a cue may end in a loop's last frame, but no light comes round" {
   expect laid_out(25, 4, [Pace { at: 120 }], 5000) fails :before_start
 }
 
+test "a fourth flash has to be a whole second after the first across a loop's join too" {
+  // The late flashes are in frames 100, 105 and 110, and the early ones 4, 9 and 14 after the join.
+  (early, late) = each((3, 1), (1, 3), (2, 2))
+  paces = [Pace { at: 160, flashes: early }, Pace { at: 4000, flashes: late }]
+  fourth = 4 + 5 * (early - 1)
+  shortest = 40 * (100 + 25 - fourth)
+  expect laid_out(25, 4, paces, shortest).timings == laid_out(25, 4, paces).timings
+  expect laid_out(25, 4, paces, shortest - 40) fails :fast_join
+}
+
 type Gap = Int where 0 <= it <= 1200
 type FewLeaders = u16 where it <= 6
 
@@ -101,4 +111,39 @@ test "cues are refused just when they clash, and otherwise flash when they're to
   expect frames.filter(frame => timeline.shot(frame) != :quiet) == frames.filter(frame => {
     timeline.timings.any(timing => timing.first <= frame <= timing.last)
   })
+}
+
+// It tries every length that ends near the last cue, where the join matters, and plays it twice.
+test "a loop is refused just when its light runs over, or it flashes too fast as it repeats" (
+  early: List<(Gap, FlashCount)>,
+  late: List<(Gap, FlashCount)>,
+) {
+  rate = each(24, 25, 30, 50, 60)
+  var once = Timeline.new(rate, 0), paces = List<Pace>(), at = 0
+  for (from, cues) in [(0, early), (3300, late)] {
+    at = from
+    for (gap, flashes) in cues.first_items(3) {
+      at += gap / 2
+      var longer = copy once
+      longer.add(Pace { at, flashes }) catch _ { continue }
+      once = longer
+      paces.push(Pace { at, flashes })
+    }
+  }
+
+  flashes = once.timings.flat_map(timing => timing.flashes.map(frame => Int(frame)))
+  for length in (at - 200) * rate / 1000..(at + 1400) * rate / 1000 {
+    time = 1000 * length / rate
+    twice = flashes + flashes.map(frame => frame + length)
+    if once.timings.any(timing => timing.last >= length) {
+      expect laid_out(rate, 0, paces, time) fails :past_loop | :fast_join
+    } else if any index in 3..twice.size { twice[index] - twice[index - 3] < rate } {
+      expect laid_out(rate, 0, paces, time) fails :fast_join
+    } else {
+      looped = laid_out(rate, 0, paces, time)
+      frames = List.filled_by(2 * length, frame => frame)
+      expect looped.timings == once.timings and looped.frame_count() == length
+      expect frames.filter(frame => looped.shot(frame).is_flash()) == twice
+    }
+  }
 }
