@@ -15,6 +15,21 @@ pub fn mix(edit track: [i32], start: Size, sound: [i32]) {
   for offset, sample in sound { track[start + offset] += sample }
 }
 
+// Mixes a sound into a track that repeats: what runs past the end carries on from the beginning.
+pub fn mix_around(edit track: [i32], start: Size, sound: [i32]) {
+  require start < track.size, sound.size <= track.size
+
+  // Played on from `start` and through the join, the track has gained the whole sound and no more.
+  claim every offset in 0..track.size {
+    at = (start + offset) % track.size
+    track[at] == (old track)[at] + if offset < sound.size { sound[offset] } else { 0 }
+  }
+
+  before_join = min(sound.size, track.size - start)
+  mix(edit track, start, sound[..before_join])
+  mix(edit track, 0, sound[before_join..])
+}
+
 // Turns the whole track down if it's too loud anywhere, which distorts nothing and keeps the
 // sounds' balance. It's never turned up, or far thunder would be as loud as near.
 pub fn fit(track: [i32]) -> List<i16> {

@@ -73,7 +73,8 @@ pub fn Storm.paint(self, shot: Shot, stage: Stage) -> List<u8> {
   }
 }
 
-// Returns the samples of all the thunder, which last exactly as long as the frames.
+// Returns the samples of all the thunder, which last exactly as long as the frames. Only in a
+// loop does any run past the end, and come round.
 pub fn Storm.sound(self) -> List<i16> {
   claim result.size * @timeline.rate == @timeline.frame_count() * 48_000
 
@@ -83,7 +84,8 @@ pub fn Storm.sound(self) -> List<i16> {
   for cue, timing in @timeline.timings {
     delay = F64(timing.thunder - timing.flashes[0]) / F64(rate)
     sound = thunder.samples(@numbers[cue], @bolts[cue].channel, delay)
-    soundtrack.mix(edit track, timing.thunder * samples_per_frame, sound)
+    start = @timeline.frame_at(timing.thunder) * samples_per_frame
+    soundtrack.mix_around(edit track, start, sound)
   }
 
   soundtrack.fit(track)
