@@ -12,7 +12,7 @@ import ./frames
 import ./grid { Span }
 import ./picture { Stage }
 import ./scene { Scene }
-import ./sheet
+import ./sheet { Loop }
 import ./soundtrack
 import ./storm { Storm }
 import ./tally { Tally }
@@ -42,13 +42,19 @@ data Options {
   bolt_only: Bool,      // leave all else black, to project onto the painted backdrop
   storm: cli.File?,     // play this cue sheet, as numbered frames with thunder
   fps: Rate?,           // a storm's frames a second: 24, 25, 30, 50 or 60 (25 by default)
+  looped: Loop?,        // make the storm this long, from 3 to 600, to be repeated end to end
 }
   where storm is none or (bolts is none and first is none),
     "--bolts and --first can't go with --storm",
-    fps is none or storm is not none, "--fps needs --storm"
+    fps is none or storm is not none, "--fps needs --storm",
+    looped is none or storm is not none, "--loop needs --storm"
 
 Options is cli.Cli {
-  scene as "SCENE", out as "-o --out FOLDER", bolts as "-n --bolts", storm as "--storm SHEET"
+  scene as "SCENE",
+  out as "-o --out FOLDER",
+  bolts as "-n --bolts",
+  storm as "--storm SHEET",
+  looped as "--loop SECONDS"
 }
 
 type BadInput { message: Text }
@@ -193,7 +199,8 @@ fn play_storm(town: Scene, options: Options, sheet_file: Path, output: Output?) 
   claim before io.save(_, _, _) { Output.check_storm returned _ and Storm.new returned _ }
   claim never uses files except [files.read, io.make_folders, io.remove, io.save]
 
-  cues = sheet.parse(read_input(sheet_file), town, options.fps else 25, options.leaders)
+  text = read_input(sheet_file)
+  cues = sheet.parse(text, town, options.fps else 25, options.leaders, options.looped?.time)
   if output is some(folder) { folder.check_storm(cues.timeline.frame_count()) }
 
   played = Storm.new(cues, Weather { town, focus: options.focus, seed: options.seed })

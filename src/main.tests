@@ -334,6 +334,7 @@ test "options that don't go with a storm, or need one, exit with 2" with scenari
       ("--storm sheet --first 1", "--first"),
       ("--storm sheet --fps 26", "--fps"),
       ("--fps 25", "--fps needs --storm"),
+      ("--loop 10", "--loop needs --storm"),
       ("--storm missing", "no such file"),
     ] {
       result = run_command("village --grid 16 {options}")
@@ -485,5 +486,123 @@ test "twenty-six thunders at once don't clip" with scenarios {
     expect run_village(cues.join("\n"), "--leaders 0").exit_code == 0
     sizes = saved_sound().map(sample => Int(sample).abs())
     expect sizes.max() == 29_204 and sizes.count(size => size == 29_204) == 1
+  })
+}
+
+test "a loop prints its own length, and says that it's looped" with scenarios {
+  set_time_limit(120s)
+  with_tool(() => {
+    cues = "at 2 bolt 3\nat 6.5 from 140,85 flashes 3 thunder 0.2 on Mill rod\n"
+    expect run_sheet(cues, "--loop 7.5 --size 160 --out show") == CommandResult {
+      stdout: """
+        bolt 3 on St Anne's: frames 46-54, flashes 50, thunder 63
+        bolt 1 on Mill rod: frames 159-177, flashes 163 168 173, thunder 168
+        188 frames at 25 a second, looped
+
+        object         kind    strikes  bolts
+        Barn           roof          0
+        St Anne's      spire         1  3
+        Town hall      roof          0
+        Town hall rod  rod           0
+        Mill           roof          0
+        Mill rod       rod           1  1
+        Cellar pipe    rod           0
+        open ground    ground        0
+
+        """,
+    }
+  })
+}
+
+test "a cue's line gives the frame that its thunder comes round to" with scenarios {
+  set_time_limit(120s)
+  with_tool(() => {
+    cues = "at 1.5 thunder 10 on St Anne's\nat 2 thunder 1 bolt 1\n"
+    expect run_sheet(cues, "--loop 3 --fps 30") == CommandResult {
+      stdout: """
+        bolt 3 on St Anne's: frames 41-50, flashes 45, thunder 75
+        bolt 1 on Town hall rod: frames 56-65, flashes 60, thunder 0
+        90 frames at 30 a second, looped
+
+        object         kind    strikes  bolts
+        Barn           roof          0
+        St Anne's      spire         1  3
+        Town hall      roof          0
+        Town hall rod  rod           1  1
+        Mill           roof          0
+        Mill rod       rod           0
+        Cellar pipe    rod           0
+        open ground    ground        0
+
+        """,
+    }
+  })
+}
+
+test "a loop's length is rounded as a cue's time is, and a cue may end in its last frame"
+    with scenarios {
+  set_time_limit(120s)
+  with_tool(() => {
+    cues = "at 1.5 flashes 2 bolt 2\nat 4.8 bolt 5\n"
+    expect run_sheet(cues, "--loop 4.98") == CommandResult {
+      stdout: """
+        bolt 2 on Town hall rod: frames 34-47, flashes 38 43, thunder 51
+        bolt 5 on Town hall: frames 116-124, flashes 120, thunder 8
+        125 frames at 25 a second, looped
+
+        object         kind    strikes  bolts
+        Barn           roof          0
+        St Anne's      spire         0
+        Town hall      roof          1  5
+        Town hall rod  rod           1  2
+        Mill           roof          0
+        Mill rod       rod           0
+        Cellar pipe    rod           0
+        open ground    ground        0
+
+        """,
+    }
+  })
+}
+
+test "a loop may go on long after its last thunder" with scenarios {
+  set_time_limit(120s)
+  with_tool(() => {
+    cues = "at 1.25 thunder 2 bolt 4\n"
+    expect run_sheet(cues, "--loop 600 --fps 24 --leaders 0") == CommandResult {
+      stdout: """
+        bolt 4 on Town hall rod: frames 30-34, flashes 30, thunder 78
+        14400 frames at 24 a second, looped
+
+        object         kind    strikes  bolts
+        Barn           roof          0
+        St Anne's      spire         0
+        Town hall      roof          0
+        Town hall rod  rod           1  4
+        Mill           roof          0
+        Mill rod       rod           0
+        Cellar pipe    rod           0
+        open ground    ground        0
+
+        """,
+    }
+  })
+}
+
+test "a loop that's refused exits with 2, says why, and changes no file" with scenarios {
+  set_time_limit(120s)
+  (cues, length, message) = each(
+    ("at 1.5 flashes 2 bolt 2\nat 4.8 bolt 5\n", "4.979", "sheet:2: this cue's frames run past"),
+    ("at 0.16 flashes 3 bolt 1\n\nat 3.8 bolt 2\n", "4", "sheet:3: as the loop repeats, this"),
+    ("at 1 bolt 1\n", "4", "frame-00100.ppm, which is past"),
+    ("at 1 bolt 1\n", "2.999", "--loop"),
+  )
+  with_tool(() => {
+    files = ["old/frame-00100.ppm", "old/timing.txt", "old/thunder.wav", "old/tally.txt"]
+    for path in files { write_file(path, "from an earlier run") }
+    result = run_sheet(cues, "--loop {length} --size 160 --out old")
+    expect result.exit_code == 2 and result.stdout == "" and result.stderr.contains(message)
+    expect files.all(path => read_file(path) == "from an earlier run")
+    expect read_file_bytes("old/frame-00000.ppm") is none
   })
 }

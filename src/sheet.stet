@@ -1,7 +1,7 @@
 // Reads a cue sheet, and lays its cues out in time.
 import ./grid { Point }
 import ./scene { Scene }
-import ./timeline { Clash, Delay, FlashCount, Pace, Rate, Time, Timeline }
+import ./timeline { Clash, Delay, FlashCount, LoopTime, Pace, Rate, Time, Timeline }
 
 // `on` holds an object's position in the skyline.
 pub type Choice = bolt(number: Int) | on(object: Size)
@@ -43,6 +43,18 @@ fn parse_seconds(word: Str) -> Int? {
 fn parse_time(word: Str) -> Time? { Time.of(try parse_seconds(word)) }
 fn parse_delay(word: Str) -> Delay? { Delay.of(try parse_seconds(word)) }
 fn parse_flashes(word: Str) -> FlashCount? { FlashCount.of(try word.parse_digits(10)) }
+
+// A loop's length on the command line, which is written as a cue's time is.
+pub data Loop { time: LoopTime }
+
+pub Loop is Shown {
+  fn text(self) -> Text { "{@time / 1000}.{(@time % 1000).zero_pad(3)}" }
+}
+
+pub Loop is FromText {
+  misfit = "has to be seconds, from 3 to 600, with up to three decimals"
+  fn read(text: Str) -> Loop? { Loop { time: try LoopTime.of(try parse_seconds(text)) } }
+}
 
 fn parse_choice(keyword: Str, rest: Str, town: Scene) -> Choice {
   match keyword {
@@ -93,8 +105,14 @@ fn Sheet.add(edit self, line_number: Int, line: Str, town: Scene) {
   @cues.push(cue)
 }
 
-pub fn parse(text: Str, town: Scene, rate: Rate, leaders: u16) -> Sheet {
-  var sheet = Sheet { cues: [], timeline: Timeline.new(rate, leaders) }
+pub fn parse(
+  text: Str,
+  town: Scene,
+  rate: Rate,
+  leaders: u16,
+  loop_time: LoopTime? = none,
+) -> Sheet {
+  var sheet = Sheet { cues: [], timeline: Timeline.new(rate, leaders, loop_time) }
   for (number, line) in scene.numbered_lines(text) {
     sheet.add(number, line, town) catch failure {
       message = match failure {

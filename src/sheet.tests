@@ -39,6 +39,15 @@ test "a time is plain digits, with up to three decimals" {
   expect parse_time(word) is none and parse_time("9".repeat(30)) is none
 }
 
+test "a loop's length is written as a time is, from 3 to 600" {
+  expect ["3", "3.", "007.5", "600.000"].map(word => Loop.read(word)?.time else -1)
+    == [3000, 3000, 7500, 600_000]
+  expect Loop.read(each("", "0", "2.999", "600.001", "+5", "-5", "1e1", "7.5000", "5s", " 5"))
+    is none
+}
+
+test "every loop's length is read exactly" (length: Loop) { expect Loop.read("{length}") == length }
+
 fn mistake_in(text: Str) -> Mistake? {
   town = village()
   _ = parse(text, town, 25, 4) catch mistake { return mistake }

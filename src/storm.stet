@@ -42,11 +42,13 @@ pub fn Storm.timing_report(self, objects: [Object]) -> Text {
   var report = ""
   for cue, timing in @timeline.timings {
     flashes = timing.flashes.map(frame => "{frame}").join(" ")
+    heard = @timeline.frame_at(timing.thunder)
     report.add("bolt {@numbers[cue]} on {objects[@bolts[cue].struck].name}: ")
-    report.add("frames {timing.first}-{timing.last}, flashes {flashes}, thunder {timing.thunder}\n")
+    report.add("frames {timing.first}-{timing.last}, flashes {flashes}, thunder {heard}\n")
   }
 
-  report + "{@timeline.frame_count()} frames at {@timeline.rate} a second\n"
+  looped = if @timeline.loop_frames is none { "" } else { ", looped" }
+  report + "{@timeline.frame_count()} frames at {@timeline.rate} a second{looped}\n"
 }
 
 // A bolt counts once, however often it flashes.
