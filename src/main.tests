@@ -451,8 +451,8 @@ test "a frame that can't be saved exits with 3, and leaves no old timing or tall
   })
 }
 
-fn saved_sound() -> List<i16> {
-  file = saved("out/thunder.wav")
+fn saved_sound(folder: Str = "out") -> List<i16> {
+  file = saved("{folder}/thunder.wav")
   List.filled_by(
     (file.size - 44) / 2,
     at => i16.wrap(file.le16(44 + 2 * at) else panic("it's there")),
@@ -476,14 +476,19 @@ test "each thunder is its own bolt's, from its frame on, with silence elsewhere"
   })
 }
 
-test "twenty-six thunders at once don't clip" with scenarios {
-  set_time_limit(120s)
+// Returns twenty-six cues that all thunder at 10 seconds.
+fn thunder_all_at_once() -> Text {
   cues = List.filled_by(26, cue => {
     "at {(F64(cue) * 0.4).to_fixed(1)} thunder {(F64(25 - cue) * 0.4).to_fixed(1)} bolt {cue + 1}"
   })
 
+  cues.join("\n")
+}
+
+test "twenty-six thunders at once don't clip" with scenarios {
+  set_time_limit(120s)
   with_tool(() => {
-    expect run_village(cues.join("\n"), "--leaders 0").exit_code == 0
+    expect run_village(thunder_all_at_once(), "--leaders 0").exit_code == 0
     sizes = saved_sound().map(sample => Int(sample).abs())
     expect sizes.max() == 29_204 and sizes.count(size => size == 29_204) == 1
   })
@@ -604,5 +609,52 @@ test "a loop that's refused exits with 2, says why, and changes no file" with sc
     expect result.exit_code == 2 and result.stdout == "" and result.stderr.contains(message)
     expect files.all(path => read_file(path) == "from an earlier run")
     expect read_file_bytes("old/frame-00000.ppm") is none
+  })
+}
+
+// Returns what's heard in one pass, long after a sound began to be started afresh every `period`.
+fn heard_repeating(sound: [i16], period: Size) -> List<Int> {
+  var heard = List.filled(period, 0)
+  for pass in sound.chunks(period) {
+    for at, sample in pass { heard[at] += sample }
+  }
+
+  heard
+}
+
+test "a loop has the plain storm's pictures, and all of its thunder in every pass" with scenarios {
+  set_time_limit(120s)
+  (rate, length, frame_count) = each(
+    (24, "3", 72),
+    (25, "3.3", 83),
+    (30, "5", 150),
+    (50, "3", 150),
+    (60, "3.01", 181),
+    (24, "15", 360),
+  )
+  cues = "at 0.2 flashes 2 thunder 0 bolt 3\nat 1.5 thunder 10 bolt 1\nat 2.8 thunder 0.2 bolt 2"
+  with_tool(() => {
+    expect run_village(cues, "--fps {rate} --loop {length}").exit_code == 0
+    pictures = List.filled_by(frame_count, frame => saved_frame(frame))
+    sound = saved_sound().map(sample => Int(sample))
+    expect read_file_bytes("out/{frame_name(frame_count)}") is none
+
+    expect run_command("village {small} --storm sheet --fps {rate} -o plain").exit_code == 0
+    quiet = saved("plain/frame-00000.ppm")
+    for frame, picture in pictures {
+      expect picture == (read_file_bytes("plain/{frame_name(frame)}") else quiet)
+    }
+
+    expect sound == heard_repeating(saved_sound("plain"), frame_count * 48_000 / rate)
+  })
+}
+
+test "loud thunder is turned down alike on both sides of the join" with scenarios {
+  set_time_limit(120s)
+  with_tool(() => {
+    expect run_village(thunder_all_at_once(), "--leaders 0 --loop 10.4").exit_code == 0
+    sound = saved_sound().map(sample => Int(sample))
+    expect run_village(thunder_all_at_once(), "--leaders 0").exit_code == 0
+    expect sound == heard_repeating(saved_sound(), 260 * 1920) and sound[0] != 0
   })
 }
