@@ -14,6 +14,9 @@ END
 [ "$(ls show | wc -l)" -eq $((243 + 3)) ]
 [ "$(wc -c < show/thunder.wav)" -eq $((44 + 243 * 1920 * 2)) ]
 
+# Its files are as they were before there were loops.
+[ "$(cat show/frame-*.ppm show/thunder.wav show/timing.txt show/tally.txt | cksum)" = '1683286134 42927865' ]
+
 # Its leading frames and first flash are the bolt's loose pictures.
 "$PROGRAM" "$scenes/old-town.txt" --first 3 --bolts 1 --size 320 --out loose > out
 cat loose/bolt-003-*.ppm > pictures
