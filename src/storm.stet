@@ -75,10 +75,16 @@ pub fn Storm.paint(self, shot: Shot, stage: Stage) -> List<u8> {
   }
 }
 
-// Returns the samples of all the thunder, which last exactly as long as the frames. Only in a
-// loop does any run past the end, and come round.
+// Returns the samples of all the thunder, which last exactly as long as the frames.
 pub fn Storm.sound(self) -> List<i16> {
   claim result.size * @timeline.rate == @timeline.frame_count() * 48_000
+
+  // Each thunder is three seconds long, and none comes round unless the storm is a loop.
+  claim before soundtrack.mix_around(_, start, sound) {
+    sound.size == 3 * 48_000
+      and (@timeline.loop_frames is not none
+        or (start + sound.size) * @timeline.rate <= @timeline.frame_count() * 48_000)
+  }
 
   rate = @timeline.rate
   samples_per_frame = thunder.sample_rate / rate

@@ -82,6 +82,11 @@ pub type Timeline {
   }
 
 pub fn Timeline.new(rate: Rate, leaders: u16, loop_time: LoopTime? = none) -> Timeline {
+  claim (result.loop_frames is none) == (loop_time is none)
+  claim if loop_time is some(time) and result.loop_frames is some(length) {
+    -500 < 1000 * length - time * rate <= 500
+  }
+
   loop_frames = loop_time.map(time => nearest_frame(time, rate))
   Timeline { rate, leaders, loop_frames, timings: [], shots: [] }
 }
@@ -124,6 +129,14 @@ pub fn Timeline.add(edit self, pace: Pace) {
         frame == nearest_frame(pace.at, @rate) + repeat * flash_length(@rate)
           and @shot(frame).is_flash()
       }
+  }
+
+  // No light comes round, and no cue changes a loop's length.
+  claim @loop_frames == old @loop_frames
+  claim if succeeds and @loop_frames is some(length) {
+    @timings.last() is some(timing)
+      and timing.last < length
+      and every frame in timing.flashes { frame <= timing.last }
   }
 
   cue = @timings.size
@@ -170,21 +183,87 @@ pub fn Timeline.shot(self, played: Size) -> Shot {
   if frame < @shots.size { @shots[frame] } else { :quiet }
 }
 
-// Of any four flashes that are shown, the last is a second or more after the first.
+// Of any four flashes that are shown, the last is a second or more after the first, however often a
+// loop has repeated by then.
 pub proof fn is_safe_to_watch(timeline: Timeline, a: Size, b: Size, c: Size, d: Size) {
   require a < b < c < d
   require timeline.shot(a) is :flash(_, _, 0) and timeline.shot(b) is :flash(_, _, 0)
   require timeline.shot(c) is :flash(_, _, 0) and timeline.shot(d) is :flash(_, _, 0)
   claim d - a >= timeline.rate
 
-  // Otherwise, the second that ends with the last of them would count all four. Each of these
-  // steps counts one.
-  from = max(d + 1 - timeline.rate, 0)
-  if from <= a {
-    counts_flash(timeline.shots, from, a, b)
-    counts_flash(timeline.shots, from, b, c)
-    counts_flash(timeline.shots, from, c, d)
-    counts_flash(timeline.shots, from, d, d + 1)
+  // Otherwise, one of the seconds that the timeline's claims limit would count all four.
+  if d - a < timeline.rate {
+    shots = timeline.shots
+    first = timeline.frame_at(a)
+    second = timeline.frame_at(b)
+    third = timeline.frame_at(c)
+    fourth = timeline.frame_at(d)
+    moves_on(timeline, a, b)
+    moves_on(timeline, a, c)
+    moves_on(timeline, a, d)
+    if first < fourth {
+      counts_four(shots, max(fourth + 1 - timeline.rate, 0), first, second, third, fourth)
+    } else if timeline.loop_frames is some(length) {
+      counts_four_across_join(shots, length, timeline.rate, first, second, third, fourth)
+    }
+  }
+}
+
+// Within a second, a loop passes its join once at most.
+proof fn moves_on(timeline: Timeline, from: Size, to: Size) {
+  require 0 <= to - from < timeline.rate
+  claim timeline.frame_at(to) == timeline.frame_at(from) + to - from
+    or timeline.loop_frames is some(length)
+      and timeline.frame_at(to) == timeline.frame_at(from) + to - from - length
+}
+
+spec fn has_flash_at(shots: [Shot], frame: Int) -> Bool {
+  0 <= frame < shots.size and shots[frame].is_flash()
+}
+
+proof fn counts_four(shots: [Shot], from: Int, a: Int, b: Int, c: Int, d: Int) {
+  require 0 <= from <= a < b < c < d
+  require has_flash_at(shots, a), has_flash_at(shots, b)
+  require has_flash_at(shots, c), has_flash_at(shots, d)
+  claim shots[from..d + 1].count(shot => shot.is_flash()) >= 4
+
+  // Each of these steps counts one.
+  counts_flash(shots, from, a, b)
+  counts_flash(shots, from, b, c)
+  counts_flash(shots, from, c, d)
+  counts_flash(shots, from, d, d + 1)
+}
+
+// The second begins with the flash in frame `a`, and the join comes before `b`, `c` or `d`.
+proof fn counts_four_across_join(
+  shots: [Shot],
+  length: Size,
+  rate: Rate,
+  a: Size,
+  b: Size,
+  c: Size,
+  d: Size,
+) {
+  require shots.size <= length, rate <= length, d + length - a < rate
+  require a < b < c or (a < b and c < d) or b < c < d
+  require has_flash_at(shots, a), has_flash_at(shots, b)
+  require has_flash_at(shots, c), has_flash_at(shots, d)
+  claim flashes_across_join(shots, length, rate, length - a) >= 4
+
+  end = min(rate - (length - a), shots.size)
+  counts_flash(shots, 0, d, end)
+  if a < b < c {
+    counts_flash(shots, a, a, b)
+    counts_flash(shots, a, b, c)
+    counts_flash(shots, a, c, shots.size)
+  } else if a < b and c < d {
+    counts_flash(shots, a, a, b)
+    counts_flash(shots, a, b, shots.size)
+    counts_flash(shots, 0, c, d)
+  } else {
+    counts_flash(shots, a, a, shots.size)
+    counts_flash(shots, 0, b, c)
+    counts_flash(shots, 0, c, d)
   }
 }
 
