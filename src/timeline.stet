@@ -148,8 +148,21 @@ pub fn Timeline.add(edit self, pace: Pace) {
   for number in 1..=@leaders { @push(:leader(cue, number)) }
   var flashes = List<Size>()
   for repeat in 0..pace.flashes {
+    invariant @shots.size == flash + repeat * flash_length(@rate) and flashes.size == repeat
+    invariant every earlier, frame in flashes {
+      frame == flash + earlier * flash_length(@rate)
+        and frame < @shots.size
+        and @shots[frame].is_flash()
+    }
+
     flashes.push(@shots.size)
-    for age in 0..flash_length(@rate) { @push(:flash(cue, repeat == 0, age)) }
+    spec earlier_shots = @shots
+    for age in 0..flash_length(@rate) {
+      invariant @shots.size == earlier_shots.size + age and earlier_shots.is_prefix_of(@shots)
+      invariant age == 0 or @shots[earlier_shots.size].is_flash()
+
+      @push(:flash(cue, repeat == 0, age))
+    }
   }
 
   thunder = flash + nearest_frame(pace.thunder, @rate)
@@ -250,6 +263,7 @@ proof fn counts_four_across_join(
   require has_flash_at(shots, c), has_flash_at(shots, d)
   claim flashes_across_join(shots, length, rate, length - a) >= 4
 
+  // Each step counts one flash, in the loop's ending (from `a`) or in its beginning (from 0).
   end = min(rate - (length - a), shots.size)
   counts_flash(shots, 0, d, end)
   if a < b < c {
