@@ -451,6 +451,31 @@ test "a frame that can't be saved exits with 3, and leaves no old timing or tall
   })
 }
 
+test "an interrupted storm leaves no frames or sound of the one before it" with scenarios {
+  set_time_limit(120s)
+  command = "village {small} --storm sheet --loop 20"
+  with_tool(() => {
+    expect run_village("at 1 flashes 3 bolt 1", "--loop 20").exit_code == 0
+    write_file("sheet", "at 0.4 flashes 3 bolt 2")
+    expect run_command("{command} -o whole").exit_code == 0
+
+    scenarios.set_disk_fault(:slow(100ms))
+    process = scenarios.start_command("{command} -o out")
+    while read_file_bytes("out/frame-00021.ppm") != saved("whole/frame-00021.ppm") {
+      expect process.wait_for_exit(100ms) is none
+    }
+
+    process.signal(:int)
+    expect process.wait_for_exit(1s) == 130
+    for frame in 0..500 {
+      expected = if frame <= 21 { read_file_bytes("whole/{frame_name(frame)}") } else { none }
+      expect read_file_bytes("out/{frame_name(frame)}") == expected
+    }
+
+    expect read_file_bytes("out/thunder.wav") is none and read_file("out/timing.txt") is none
+  })
+}
+
 fn saved_sound(folder: Str = "out") -> List<i16> {
   file = saved("{folder}/thunder.wav")
   List.filled_by(
