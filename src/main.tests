@@ -476,6 +476,65 @@ test "an interrupted storm leaves no frames or sound of the one before it" with 
   })
 }
 
+// The files that a player would take from a folder, in the order of their names.
+data Show { frames: List<(Text, List<u8>)>, sound: List<u8>?, timing: Text? }
+
+fn show_in(folder: Str) -> Show {
+  paths = scenarios.main_host().edit_disk(disk => disk.files.keys()).sorted()
+  Show {
+    frames: paths.filter_map(path => (Text(try path.strip_prefix("{folder}/frame-")), saved(path))),
+    sound: read_file_bytes("{folder}/thunder.wav"),
+    timing: read_file("{folder}/timing.txt"),
+  }
+}
+
+// Says whether this has a whole storm's first frames, with its sound and timing only beside them
+// all.
+fn Show.is_start_of(self, whole: Show) -> Bool {
+  is_whole = @frames.size == whole.frames.size
+  @frames == whole.frames.first_items(@frames.size)
+    and (@sound is none or (is_whole and @sound == whole.sound))
+    and (@timing is none or (is_whole and @timing == whole.timing))
+}
+
+// Its pictures have another size than the first storm's, so no frame could be from both.
+const second_storm = "village --grid 4 --size 4 --storm sheet --fps 24"
+
+// Plays a storm into the folder `out`, and a second one elsewhere.
+fn two_storms(second_length: Str) -> [Show; 2] {
+  expect run_village("at 1 flashes 3 bolt 1", "--fps 24 --loop 3").exit_code == 0
+  write_file("sheet", "at 0.4 flashes 3 bolt 2")
+  expect run_command("{second_storm} --loop {second_length} -o whole").exit_code == 0
+  [show_in("out"), show_in("whole")]
+}
+
+test "at every moment of a run, its folder holds the start of one storm" with scenarios {
+  set_time_limit(120s)
+  (length, frame_count) = each(("3", 72), ("3.5", 84))
+  with_tool(() => {
+    storms = two_storms(length)
+    scenarios.set_disk_fault(:slow(100ms))
+    process = scenarios.start_command("{second_storm} --loop {length} -o out")
+    while process.wait_for_exit(100ms) is none {
+      left = show_in("out")
+      expect storms.any(whole => left.is_start_of(whole))
+    }
+
+    expect show_in("out") == storms[1] and storms[1].frames.size == frame_count
+  })
+}
+
+test "a kill, a power cut or a bad disk leaves the start of one storm" with scenarios {
+  set_time_limit(120s)
+  with_tool(() => {
+    storms = two_storms("3")
+    result = simulate(() => run_command("{second_storm} --loop 3 -o out"))
+    left = show_in("out")
+    expect storms.any(whole => left.is_start_of(whole))
+    expect result.exit_code != 0 or left == storms[1]
+  })
+}
+
 fn saved_sound(folder: Str = "out") -> List<i16> {
   file = saved("{folder}/thunder.wav")
   List.filled_by(
