@@ -26,10 +26,14 @@
 10. Every frame of a storm, fading ones too, keeps rules 1, 4 and 7.
 11. The same inputs give the same frames and sound.
 12. Thunder never clips.
-13. A storm that's refused changes no file, and no run removes an earlier run's pictures.
+13. A storm that's refused changes no file. One that has passed its checks may remove the files that
+    it would replace, but no others.
 14. When a loop is played end to end, every thunder is heard whole, with no gap or click at the join.
 15. A loop has exactly the frames that its length rounds to, and its sound is exactly as long. Each
     cue has the same bolt, frames and pictures as without `--loop`, so light never comes round.
+16. However a run ends, even if it's killed, the frames saved in its folder are all one storm's, from
+    frame 0 without a gap. There may be none. `thunder.wav` and `timing.txt` are there only beside
+    their own whole storm.
 
 ## Other rules that a user would notice
 - Measurements move to the nearest point of the grid, and the skyline is drawn from those points.
@@ -54,6 +58,8 @@
 - A run replaces files of the same name in its folder, and leaves other runs' pictures there. It
   removes the old tally first and saves the new one last, so a run that fails leaves none. A storm
   does the same with `timing.txt`. A run that would replace its scene or its sheet is refused.
+- A link, a folder or a read-only file that has the name of a frame or of `thunder.wav` is never
+  removed. The storm exits with 3 when it gets there, before it has saved anything.
 - A time in a cue is digits, with or without a point. It has no sign and no exponent.
 - A thunder's delay is rounded by itself, and counted from the flash's frame. So `at 6.5` at 25 a
   second flashes in frame 163, and thunders 13 later, in 176.

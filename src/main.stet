@@ -3,6 +3,7 @@
 // Reads a scene, grows its bolts, saves their pictures if there's a folder for them, and prints
 // the tally. With --storm, a cue sheet picks the bolts, and says when each is seen and heard.
 import cli
+import file_details
 import io
 import system
 import ./bolt { Focus, grow_bolts, numbered_bolt }
@@ -133,6 +134,23 @@ fn Output.check_storm(self, frame_count: Size) {
   for frame in 0..frame_count { _ = @path(frame_name(frame)) }
 }
 
+// Removes a file that's about to be replaced. What a save would refuse to replace, such as a link,
+// a folder or a read-only file, stays, and fails here instead.
+fn remove_replaced(path: Path) {
+  found = file_details.metadata(path, follow: false) else return
+  if found.kind is :link { fail io.error(path, :denied) }
+  _ = io.open_to_write(path, create: false)
+  io.remove(path)
+}
+
+// Removes an earlier storm in the reverse of the order that it was saved in. So wherever this is
+// cut short, what's left is that storm's start. Each removal is synced, in case of a power cut.
+fn Output.clear_storm(self, frame_count: Size) {
+  io.remove(@path(timing_name))
+  remove_replaced(@path(sound_name))
+  for frame in reverse 0..frame_count { remove_replaced(@path(frame_name(frame))) }
+}
+
 fn Output.save_frames(self, played: Storm) {
   quiet = played.paint(:quiet, @stage)
   for frame in 0..played.timeline.frame_count() {
@@ -197,7 +215,8 @@ fn play_storm(town: Scene, options: Options, sheet_file: Path, output: Output?) 
   claim before io.make_folders(_) { Output.check_storm returned _ and Storm.new returned _ }
   claim before io.remove(_, _) { Output.check_storm returned _ and Storm.new returned _ }
   claim before io.save(_, _, _) { Output.check_storm returned _ and Storm.new returned _ }
-  claim never uses files except [files.read, io.make_folders, io.remove, io.save]
+  claim before io.open_to_write(_, _, _) { Output.check_storm returned _ and Storm.new returned _ }
+  claim never uses files except [files.read, io.make_folders, io.remove, io.save, io.open_to_write]
 
   text = read_input(sheet_file)
   cues = sheet.parse(text, town, options.fps else 25, options.leaders, options.looped?.time)
@@ -209,7 +228,7 @@ fn play_storm(town: Scene, options: Options, sheet_file: Path, output: Output?) 
   strikes = played.tally(objects.size).report(objects)
   if output is some(folder) {
     folder.prepare()
-    io.remove(folder.path(timing_name))
+    folder.clear_storm(played.timeline.frame_count())
     folder.save_frames(played)
     io.save(folder.path(sound_name), soundtrack.wav(played.sound()))
     io.save(folder.path(timing_name), timing)

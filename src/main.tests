@@ -431,9 +431,11 @@ expect not ["frame-00112.ppm", "frame-.ppm", "frame-+200.ppm", "frame-00200.png"
 test "a storm replaces the frames that it reaches, and leaves other pictures" with scenarios {
   set_time_limit(120s)
   with_tool(() => {
-    for name in ["frame-00112.ppm", "bolt-001-5-flash.ppm"] { write_file("out/{name}", "earlier") }
+    others: List<Str> = ["bolt-001-5-flash.ppm", "frame-0007.ppm", "frame-00007.png", "rain.wav"]
+    for name in others + ["frame-00112.ppm"] { write_file("out/{name}", "earlier") }
     expect run_village("at 1 bolt 1").exit_code == 0
-    expect saved_frame(112) == saved_frame(0) and read_file("out/bolt-001-5-flash.ppm") == "earlier"
+    expect saved_frame(112) == saved_frame(0)
+    expect others.all(name => read_file("out/{name}") == "earlier")
   })
 }
 
@@ -448,6 +450,33 @@ test "a frame that can't be saved exits with 3, and leaves no old timing or tall
       and result.stderr.contains("frame-00002.ppm")
       and result.stdout == ""
     expect read_file("out/tally.txt") is none and read_file("out/timing.txt") is none
+  })
+}
+
+test "a storm removes nothing that it couldn't replace, and exits with 3" with scenarios {
+  name = each("frame-00002.ppm", "thunder.wav")
+  obstacle = each("folder", "link", "broken link", "read-only")
+  path: Path = "out/{name}"
+  with_tool(() => {
+    write_file("out/kept", "earlier")
+    before = scenarios.main_host().run_function(() => {
+      match obstacle {
+        "folder" => io.make_folders(path)
+        "link" => file_details.make_symlink("kept", path)
+        "broken link" => file_details.make_symlink("missing", path)
+        else => {
+          io.save(path, "earlier")
+          file_details.chmod(path, 0o444)
+        }
+      }
+
+      file_details.metadata(path, follow: false)
+    })
+
+    result = run_village("at 1 bolt 1")
+    expect result.exit_code == 3 and result.stderr.contains(name)
+    after = scenarios.main_host().run_function(() => file_details.metadata(path, follow: false))
+    expect before is not none and after == before and read_file("out/kept") == "earlier"
   })
 }
 
