@@ -317,12 +317,40 @@ test "a bad cue exits with 2, and gives the sheet and the line" with scenarios {
     ),
     ("at 1 on Town hall rod\nat 3 on Cellar pipe\n", "sheet:2: no bolt up to 200"),
     ("at 1 bolt 5\nat 3 bolt 6\nat 5 from 20,85 bolt 5\n", "sheet:3: an earlier cue names"),
+    ("# act 2\r\nat 1 bolt 1\n# again\u{2029}at 3 bolt 1\n", "sheet:4: an earlier cue names"),
     ("# Nothing yet\n", "sheet: the sheet needs a cue"),
   )
   with_tool(() => {
     result = run_sheet(cues)
     expect result.exit_code == 2 and result.stdout == ""
     expect result.stderr.starts_with("lightning: {message}")
+  })
+}
+
+test "a comment doesn't swallow the cue or the object on the next line" with scenarios {
+  set_time_limit(120s)
+  town = market_town.replace("\n", "\r").replace("rod Town", "# The tallest\u{85}rod Town")
+  with_tool(() => {
+    write_file("town", "{town}\r")
+    write_file("sheet", "# act 2\u{2028}at 1 bolt 1\n# later\rat 3 bolt 3\n")
+    expect run_command("town --grid 40 --storm sheet") == CommandResult {
+      stdout: """
+        bolt 1 on Town hall rod: frames 21-29, flashes 25, thunder 38
+        bolt 3 on St Anne's: frames 71-79, flashes 75, thunder 88
+        163 frames at 25 a second
+
+        object         kind    strikes  bolts
+        Barn           roof          0
+        St Anne's      spire         1  3
+        Town hall      roof          0
+        Town hall rod  rod           1  1
+        Mill           roof          0
+        Mill rod       rod           0
+        Cellar pipe    rod           0
+        open ground    ground        0
+
+        """,
+    }
   })
 }
 
