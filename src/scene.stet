@@ -152,10 +152,17 @@ fn Draft.add(edit self, line_number: Int, line: Str) {
   @objects.push(object)
 }
 
+// Turns every line end into one LF. CR LF has to come first, so that it counts once.
+fn with_plain_line_ends(text: Str) -> Text {
+  var plain = text.replace("\r\n", "\n")
+  for end in ["\r", "\u{85}", "\u{2028}", "\u{2029}"] { plain = plain.replace(end, "\n") }
+  plain
+}
+
 // Returns the lines that are neither blank nor comments, trimmed, each with its number.
-pub fn numbered_lines(text: Str) -> List<(Int, Str)> {
-  var lines = List<(Int, Str)>()
-  for index, raw_line in text.trim_prefix("\u{feff}").lines() {
+pub fn numbered_lines(text: Str) -> List<(Int, Text)> {
+  var lines = List<(Int, Text)>()
+  for index, raw_line in with_plain_line_ends(text).trim_prefix("\u{feff}").lines() {
     line = raw_line.trim()
     if not line.is_empty() and not line.starts_with("#") { lines.push((index + 1, line)) }
   }

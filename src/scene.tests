@@ -50,7 +50,7 @@ table Line | text: Str                 | is_read: Bool {
 
 // Sheets are split by the same function.
 test "every line is read under its own number, however each ends" (lines: List<(Line, LineEnd)>) {
-  var text = "", expected = List<(Int, Str)>(), number = 1
+  var text = "", expected = List<(Int, Text)>(), number = 1
   for (line, end) in lines {
     if line.is_read { expected.push((number, line.text)) }
     completes_cr_lf = text.ends_with("\r") and line is :empty and end is :lf
@@ -106,7 +106,7 @@ test "a line that goes on past a whole object is refused, whatever follows" {
   scene = "backdrop 10 10\ncloud 5,9\n{line}"
   expect mistake_in(scene) is none
 
-  between = each(" ", "\t", "\r", "; ", "#", " # ", " // ")
+  between = each(" ", "\t", "\u{c}", "; ", "#", " # ", " // ")
   rest = each(other, "was:{other.cut_last(':').1 else ""}", "a note", "a note:")
   expect mistake_in("{scene}{between}{rest}")?.line == 3
 }
