@@ -81,6 +81,15 @@ test "a bad scene or option exits with 2, and says what's wrong" with scenarios 
   })
 }
 
+test "a mistyped object doesn't take its measurements from a comment" with scenarios {
+  line = each("rod Pole 8,5 # old: 2,2", "rod Pole: 8, 5 # old: 2,2")
+  with_tool(() => {
+    write_file("town", "backdrop 16 9\ncloud 8,8\nrod Pole #2: 12,5\n{line}\n")
+    result = run_command("town --grid 40")
+    expect result.exit_code == 2 and result.stdout == "" and result.stderr.contains("town:4:")
+  })
+}
+
 fn saved(path: Str) -> List<u8> { read_file_bytes(path) else panic("{path} is missing") }
 
 const small = "--grid 16 --size 32"
