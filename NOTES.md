@@ -45,7 +45,8 @@
   there. A tie goes to the one listed first. An object that's hidden inside another keeps its row,
   with no strikes.
 - Anything that reaches off the backdrop is refused, as is a starting place inside an object.
-- A name may have a colon in it, unless a point follows that colon.
+- A name may have a colon in it, unless a point follows that colon. The digit after a `#` may be
+  of any script.
 - The cloud is a sheet along the top of the backdrop, wherever the starting place is. Each bolt
   grows in a fresh field, and is unaffected by the others.
 - The whole grid is solved after every eighth step, and the patch around the new point after the

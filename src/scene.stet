@@ -1,4 +1,5 @@
 // Reads a scene file, whose measurements are in any one unit, and lays it on the grid.
+import unicode
 import ./grid { Grid, Point, Span }
 import ./skyline { Kind, Object, Skyline }
 
@@ -15,6 +16,7 @@ pub table Problem | message: Str {
   bad_rod         | "expected `rod NAME: X,Y`"
   bad_point       | "expected a point such as 120,45.5, with no space in it"
   extra_text      | "a line holds just one object, and a comment needs a line of its own"
+  stray_hash      | "a # in a name needs a digit straight after it, and a comment needs its own line"
   off_backdrop    | "this reaches beyond the edge of the backdrop"
   overhang        | "a roof's points have to run from left to right"
   name_taken      | "another object has this name"
@@ -103,6 +105,10 @@ fn begins_with_point(text: Str) -> Bool {
   x.to_float() is not none and not y.is_empty()
 }
 
+fn begins_with_digit(text: Str) -> Bool {
+  text.char_list().first() is some(first) and unicode.is_digit(first)
+}
+
 fn parse_object(keyword: Str, rest: Str, backdrop: Backdrop) -> Object {
   (label, measurements) = rest.cut_last(':')
   name = label.trim()
@@ -124,7 +130,9 @@ fn parse_object(keyword: Str, rest: Str, backdrop: Backdrop) -> Object {
     else => fail Problem.unknown_word
   }
 
-  Object { name, kind, outline: places.map(place => backdrop.nearest_point(place)) }
+  outline = places.map(place => backdrop.nearest_point(place))
+  if not name.split('#').list()[1..].all(begins_with_digit) { fail Problem.stray_hash }
+  Object { name, kind, outline }
 }
 
 // What has been read so far.
