@@ -363,6 +363,53 @@ test "a comment doesn't swallow the cue or the object on the next line" with sce
   })
 }
 
+test "`on` finds a name that looks right, and the cue's line spells it as the tally does"
+    with scenarios {
+  set_time_limit(120s)
+  town = """
+    backdrop 160 90
+    cloud 80,85
+    roof café: 5,10 25,20 45,10
+    spire Hôtel\u{a0}: 56,37 wide 8 tall 16
+    roof Town hall\u{200e}: 95,16 108,26 121,16
+    rod Pole\t #2: 108,38
+    roof Mill: 135,13 160,13
+    rod Café: 150,34
+    """
+  cues = "at 1 on Town hall\nat 3 on Hôtel\nat 5 on Pole #2\nat 7 from 140,85 on Cafe\u{301}\n"
+  with_tool(() => {
+    write_file("town", town)
+    write_file("sheet", cues)
+    expect run_command("town --grid 40 --storm sheet") == CommandResult {
+      stdout: """
+        bolt 5 on Town hall: frames 21-29, flashes 25, thunder 38
+        bolt 3 on Hôtel: frames 71-79, flashes 75, thunder 88
+        bolt 1 on Pole #2: frames 121-129, flashes 125, thunder 138
+        bolt 4 on Café: frames 171-179, flashes 175, thunder 188
+        263 frames at 25 a second
+
+        object       kind    strikes  bolts
+        café         roof          0
+        Hôtel        spire         1  3
+        Town hall    roof          1  5
+        Pole #2      rod           1  1
+        Mill         roof          0
+        Café         rod           1  4
+        open ground  ground        0
+
+        """,
+    }
+  })
+}
+
+test "a scene can't have two Cafés that differ in how the accent is encoded" with scenarios {
+  with_tool(() => {
+    write_file("town", "backdrop 16 9\ncloud 8,8\nroof Cafe\u{301}: 0,2 8,3\nroof Café: 8,2 16,3\n")
+    expect run_command("town --grid 40")
+      == CommandResult { exit_code: 2, stderr: "lightning: town:4: another object has this name\n" }
+  })
+}
+
 test "options that don't go with a storm, or need one, exit with 2" with scenarios {
   with_tool(() => {
     write_file("sheet", "at 1 bolt 1")
