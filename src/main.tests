@@ -1,6 +1,7 @@
 // These tests run the real main on a simulated machine.
 import crc
 import random
+import unicode
 import server/scenarios { CommandResult, read_file, read_file_bytes, run_command, write_file }
 import ./thunder
 
@@ -400,6 +401,34 @@ test "`on` finds a name that looks right, and the cue's line spells it as the ta
         """,
     }
   })
+}
+
+test "any character in a name is refused, or printed in a way that `on` accepts" {
+  set_time_limit(120s)
+  for code in 0..=0x10ffff {
+    char = Char.of(u32(code)) else continue
+    is_unseen = char.is_space() or unicode.is_default_ignorable(char)
+    is_odd = code < 0x400 or is_unseen or char.is_unsafe_to_print()
+    if not is_odd or char is '#' | '\n' | '\r' | '\u{85}' | '\u{2028}' | '\u{2029}' { continue }
+
+    is_control = code is 0..=0x1f | 0x7f..=0x9f and not char.is_space()
+    expect_printable("{char}a{char}b {char} c{char}", not is_control)
+    expect_printable("{char} {char}", not is_control and not is_unseen)
+  }
+}
+
+// A cue's line prints an object's name as it is, and the tally prints it through a table.
+fn expect_printable(typed: Str, is_good: Bool) {
+  town = scene.parse("backdrop 2 2\ncloud 1,2\nrod {typed}: 1,1", 2) catch mistake {
+    expect not is_good and mistake.line == 3
+    return
+  }
+
+  objects = town.skyline.objects
+  spelling = objects[0].name
+  expect is_good and spelling == unicode.words(spelling).join(" ")
+  expect Tally.new(2).report(objects).lines()[1].cut_text("  ").0 == spelling
+  expect sheet.parse("at 1 on {spelling}", town, 25, 4).cues[0].choice == :on(0)
 }
 
 test "a scene can't have two Cafés that differ in how the accent is encoded" with scenarios {
