@@ -65,7 +65,11 @@
 - A thunder's delay is rounded by itself, and counted from the flash's frame. So `at 6.5` at 25 a
   second flashes in frame 163, and thunders 13 later, in 176.
 - A loop's length has to be from 3 to 600 as it's written, before it's rounded to frames.
-- After `on`, the rest of the line is the name, just as the tally spells it. `open ground` is one.
+- After `on`, the rest of the line is the name. `open ground` is one.
+- An invisible mark is what Unicode calls default ignorable. So a zero-width space parts no words.
+- A printed name keeps the scene's encoding of its accents, and invisible marks such as joiners
+  within its words. It loses direction marks. The private characters U+10FE80 to U+10FEFF are
+  printed, and compared, as U+FFFD.
 - A bolt's number is used once in a storm, even by cues with different starting places.
 - A sheet's first bad line is the one reported, except that bolts are only looked for once the whole
   sheet and the folder have passed.

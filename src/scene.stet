@@ -1,6 +1,7 @@
 // Reads a scene file, whose measurements are in any one unit, and lays it on the grid.
 import unicode
 import ./grid { Grid, Point, Span }
+import ./names
 import ./skyline { Kind, Object, Skyline }
 
 pub data Scene { backdrop: Backdrop, skyline: Skyline, start: Point }
@@ -17,6 +18,8 @@ pub table Problem | message: Str {
   bad_point       | "expected a point such as 120,45.5, with no space in it"
   extra_text      | "a line holds just one object, and a comment needs a line of its own"
   stray_hash      | "a # in a name needs a digit straight after it, and a comment needs its own line"
+  unseen_name     | "a name needs something visible in it"
+  control_in_name | "a name can't have a control character in it, such as an escape"
   off_backdrop    | "this reaches beyond the edge of the backdrop"
   overhang        | "a roof's points have to run from left to right"
   name_taken      | "another object has this name"
@@ -109,6 +112,14 @@ fn begins_with_digit(text: Str) -> Bool {
   text.char_list().first() is some(first) and unicode.is_digit(first)
 }
 
+fn parse_name(typed: Str) -> Text {
+  key = names.key(typed)
+  if key.is_empty() { fail Problem.unseen_name }
+  if names.has_control(typed) { fail Problem.control_in_name }
+  if not key.split('#').list()[1..].all(begins_with_digit) { fail Problem.stray_hash }
+  names.spelling(typed)
+}
+
 fn parse_object(keyword: Str, rest: Str, backdrop: Backdrop) -> Object {
   (label, measurements) = rest.cut_last(':')
   name = label.trim()
@@ -131,20 +142,19 @@ fn parse_object(keyword: Str, rest: Str, backdrop: Backdrop) -> Object {
   }
 
   outline = places.map(place => backdrop.nearest_point(place))
-  if not name.split('#').list()[1..].all(begins_with_digit) { fail Problem.stray_hash }
-  Object { name, kind, outline }
+  Object { name: parse_name(name), kind, outline }
 }
 
 // What has been read so far.
 data Draft {
   backdrop: Backdrop,
   objects: List<Object> = [],
+  taken_keys: Set<Text> = Set.of([names.key(skyline.ground_name)]),
   cloud: (Int, Point)? = none,  // with the number of its line
 }
 
 fn Draft.add(edit self, line_number: Int, line: Str) {
-  keyword = line.words().first() else panic("blank lines are skipped")
-  rest = line.trim_prefix(keyword)
+  (keyword, rest) = split_word(line)
   if keyword == "cloud" {
     if @cloud is not none { fail Problem.second_cloud }
     [place] = rest.words().list() else fail Problem.bad_cloud
@@ -153,11 +163,15 @@ fn Draft.add(edit self, line_number: Int, line: Str) {
   }
 
   object = parse_object(keyword, rest, @backdrop)
-  if object.name == skyline.ground_name or @objects.any(other => other.name == object.name) {
-    fail Problem.name_taken
-  }
-
+  if not @taken_keys.add(names.key(object.name)) { fail Problem.name_taken }
   @objects.push(object)
+}
+
+// Returns the first word, which is empty if there's none, and what follows it. Any kind of white
+// space ends the word, since a name may come next.
+pub fn split_word(text: Str) -> (Str, Str) {
+  (word, rest) = unicode.split_prefix_where(text.trim(), char => not char.is_space())
+  (word, rest.trim())
 }
 
 // Turns every line end into one LF. CR LF has to come first, so that it counts once.

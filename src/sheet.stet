@@ -1,6 +1,7 @@
 // Reads a cue sheet, and lays its cues out in time.
 import ./grid { Point }
-import ./scene { Scene }
+import ./names
+import ./scene { Scene, split_word }
 import ./timeline { Clash, Delay, FlashCount, LoopTime, Pace, Rate, Time, Timeline }
 
 // `on` holds an object's position in the skyline.
@@ -24,12 +25,6 @@ table Problem    | message: Str {
   unknown_object | "the scene has no object of this name"
   number_taken   | "an earlier cue names this bolt"
   no_cues        | "the sheet needs a cue, such as `at 2 bolt 1`"
-}
-
-// Returns the first word, which is empty if there's none, and what follows it.
-fn split_word(text: Str) -> (Str, Str) {
-  word = text.words().first() else ""
-  (word, text.trim().trim_prefix(word).trim())
 }
 
 // Reads seconds as thousandths. A float would put some times on the wrong side of a half frame.
@@ -64,7 +59,8 @@ fn parse_choice(keyword: Str, rest: Str, town: Scene) -> Choice {
       :bolt(number)
     }
     "on" if not rest.is_empty() => {
-      position = town.skyline.objects.find_where(object => object.name == rest)
+      wanted = names.key(rest)
+      position = town.skyline.objects.find_where(object => names.key(object.name) == wanted)
       :on(position else fail Problem.unknown_object)
     }
     else => fail Problem.bad_word
