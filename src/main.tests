@@ -439,6 +439,41 @@ test "a scene can't have two Cafés that differ in how the accent is encoded" wi
   })
 }
 
+test "a cue on a hidden object is refused like any other bad line" with scenarios {
+  with_tool(() => {
+    write_file("town", "backdrop 10 10\ncloud 5,10\nroof A: 0,0.5 10,0.5\nrod Pipe: 5,0.2\n")
+    for cues in ["at 1 on Pipe\nalso wrong\n", "at 1 on Pipe\n"] {
+      write_file("sheet", cues)
+      result = run_command("town --storm sheet")
+      expect result.exit_code == 2 and result.stdout == ""
+      expect result.stderr.starts_with("lightning: sheet:1:") and result.stderr.contains("hidden")
+    }
+  })
+}
+
+test "a rod that's flush with a wall isn't hidden" with scenarios {
+  set_time_limit(120s)
+  with_tool(() => {
+    write_file(
+      "town",
+      "backdrop 160 90\ncloud 60,60\nroof Tower: 80,70 120,70\nrod Drainpipe: 80,60",
+    )
+    write_file("sheet", "at 1 on Drainpipe\n")
+    expect run_command("town --grid 40 --storm sheet") == CommandResult {
+      stdout: """
+        bolt 1 on Drainpipe: frames 21-29, flashes 25, thunder 38
+        113 frames at 25 a second
+
+        object       kind    strikes  bolts
+        Tower        roof          0
+        Drainpipe    rod           1  1
+        open ground  ground        0
+
+        """,
+    }
+  })
+}
+
 test "options that don't go with a storm, or need one, exit with 2" with scenarios {
   with_tool(() => {
     write_file("sheet", "at 1 bolt 1")
