@@ -8,7 +8,7 @@ import ./field { Field }
 import ./grid { Point }
 import ./impact { first_met }
 import ./scene { Scene }
-import ./skyline { Skyline }
+import ./skyline { Skyline, is_exposed }
 
 // A step's chance goes with its pull to this power. A low one makes a bush, and a high one a spear.
 pub type Focus = F64 where 1.0 <= it <= 8.0
@@ -69,6 +69,9 @@ pub fn grow(scene: Scene, focus: Focus, edit rng: Rng) -> Bolt {
   spec last = nodes[nodes.size - 1]
   claim first_met(scene.skyline, nodes[last.parent].at, last.at) == result.struck
   claim every index in 0..nodes.size - 1 { not scene.skyline.is_grounded(nodes[index].at) }
+
+  // It never strikes a hidden object.
+  claim is_exposed(scene.skyline, scene.skyline.objects[result.struck])
 
   // It ends at the first chance: only the last point in the air is next to anything grounded.
   claim every index in 0..nodes.size - 2 { not touches_skyline(scene.skyline, nodes[index].at) }

@@ -2,6 +2,7 @@
 import ./grid { Point }
 import ./names
 import ./scene { Scene, split_word }
+import ./skyline { is_exposed }
 import ./timeline { Clash, Delay, FlashCount, LoopTime, Pace, Rate, Time, Timeline }
 
 // `on` holds an object's position in the skyline.
@@ -108,6 +109,13 @@ pub fn parse(
   leaders: u16,
   loop_time: LoopTime? = none,
 ) -> Sheet {
+  // No cue sets off a search for a hidden object.
+  claim if succeeds {
+    every cue in result.cues {
+      if cue.choice is :on(object) { is_exposed(town.skyline, town.skyline.objects[object]) }
+    }
+  }
+
   var sheet = Sheet { cues: [], timeline: Timeline.new(rate, leaders, loop_time) }
   for (number, line) in scene.numbered_lines(text) {
     sheet.add(number, line, town) catch failure {

@@ -85,6 +85,19 @@ pub fn Skyline.is_grounded(self, point: Point) -> Bool {
   @objects.any(object => object.covers(point))
 }
 
+// Says whether one of the object's points on the grid is next to open air.
+pub spec fn is_exposed(skyline: Skyline, object: Object) -> Bool {
+  any point: Point {
+    any air: Point {
+      skyline.grid.has(point)
+        and is_under(object.outline, point.x, point.y)
+        and skyline.grid.has(air)
+        and air.is_next_to(point)
+        and not skyline.is_grounded(air)
+    }
+  }
+}
+
 // Returns the position of the object that a point is part of, or none in the open air. Where
 // objects overlap, the taller one stands on the shorter, so a rod is only what's above its roof.
 pub fn Skyline.owner(self, point: Point) -> Size? {
