@@ -34,6 +34,7 @@
 16. However a run ends, even if it's killed, the frames saved in its folder are all one storm's, from
     frame 0 without a gap. There may be none. `thunder.wav` and `timing.txt` are there only beside
     their own whole storm.
+17. No object that a bolt could strike is refused as hidden.
 
 ## Other rules that a user would notice
 - Measurements move to the nearest point of the grid, and the skyline is drawn from those points.
@@ -70,6 +71,7 @@
 - A printed name keeps the scene's encoding of its accents, and invisible marks such as joiners
   within its words. It loses direction marks. The private characters U+10FE80 to U+10FEFF are
   printed, and compared, as U+FFFD.
+- There's no open air beyond the backdrop's edges. `open ground` is hidden if roofs cover all of it.
 - A bolt's number is used once in a storm, even by cues with different starting places.
 - A sheet's first bad line is the one reported, except that bolts are only looked for once the whole
   sheet and the folder have passed.

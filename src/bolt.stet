@@ -71,7 +71,7 @@ pub fn grow(scene: Scene, focus: Focus, edit rng: Rng) -> Bolt {
   claim every index in 0..nodes.size - 1 { not scene.skyline.is_grounded(nodes[index].at) }
 
   // It never strikes a hidden object.
-  claim is_exposed(scene.skyline, scene.skyline.objects[result.struck])
+  claim is_exposed(scene.skyline, result.struck)
 
   // It ends at the first chance: only the last point in the air is next to anything grounded.
   claim every index in 0..nodes.size - 2 { not touches_skyline(scene.skyline, nodes[index].at) }

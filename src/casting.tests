@@ -1,5 +1,5 @@
 fn village(cloud: Str) -> Scene {
-  scene.parse("backdrop 8 6\ncloud {cloud}\nroof Barn: 0,2 2,2\nrod Pole: 6,2\nrod Pipe: 1,1", 8)
+  scene.parse("backdrop 8 6\ncloud {cloud}\nroof Barn: 0,2 2,2\nrod Pole: 6,2", 8)
 }
 
 // Gives each of the endings a cue of its own.
@@ -45,5 +45,5 @@ test "a search goes as far as bolt 200, and no further" {
 }
 
 test "an object that nothing strikes is refused, at its cue's line" {
-  expect numbers_for(["on Barn", "on Pipe"]) fails Mistake { line: some(2), .. }
+  expect numbers_for(["on Barn", "from 6,3 on Barn"]) fails Mistake { line: some(2), .. }
 }

@@ -325,7 +325,8 @@ test "a bad cue exits with 2, and gives the sheet and the line" with scenarios {
       "at 1 bolt 1\n# Too soon.\nat 1.32 bolt 2\n",
       "sheet:3: this cue's frames have to begin after",
     ),
-    ("at 1 on Town hall rod\nat 3 on Cellar pipe\n", "sheet:2: no bolt up to 200"),
+    ("at 1 on Town hall rod\nat 3 on Cellar pipe\n", "sheet:2: this object is hidden"),
+    ("at 1 on Town hall rod\nat 3 from 108,44 on Barn\n", "sheet:2: no bolt up to 200"),
     ("at 1 bolt 5\nat 3 bolt 6\nat 5 from 20,85 bolt 5\n", "sheet:3: an earlier cue names"),
     ("# act 2\r\nat 1 bolt 1\n# again\u{2029}at 3 bolt 1\n", "sheet:4: an earlier cue names"),
     ("# Nothing yet\n", "sheet: the sheet needs a cue"),

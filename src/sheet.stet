@@ -24,6 +24,7 @@ table Problem    | message: Str {
   bad_word       | "expected from, flashes or thunder, and last `bolt NUMBER` or `on NAME`"
   repeated_word  | "from, flashes and thunder can each be given only once"
   unknown_object | "the scene has no object of this name"
+  hidden_object  | "this object is hidden: none of it is next to open air, so no bolt can strike it"
   number_taken   | "an earlier cue names this bolt"
   no_cues        | "the sheet needs a cue, such as `at 2 bolt 1`"
 }
@@ -52,6 +53,20 @@ pub Loop is FromText {
   fn read(text: Str) -> Loop? { Loop { time: try LoopTime.of(try parse_seconds(text)) } }
 }
 
+fn find_object(name: Str, town: Scene) -> Size? {
+  wanted = names.key(name)
+  town.skyline.objects.find_where(object => names.key(object.name) == wanted)
+}
+
+fn parse_target(name: Str, town: Scene) -> Size {
+  // An object of the scene is refused just if it's hidden.
+  claim succeeds == (find_object(name, town) is some(object) and is_exposed(town.skyline, object))
+
+  object = find_object(name, town) else fail Problem.unknown_object
+  if town.skyline.hides(object) { fail Problem.hidden_object }
+  object
+}
+
 fn parse_choice(keyword: Str, rest: Str, town: Scene) -> Choice {
   match keyword {
     "bolt" => {
@@ -59,16 +74,18 @@ fn parse_choice(keyword: Str, rest: Str, town: Scene) -> Choice {
       if number < 1 { fail Problem.bad_bolt }
       :bolt(number)
     }
-    "on" if not rest.is_empty() => {
-      wanted = names.key(rest)
-      position = town.skyline.objects.find_where(object => names.key(object.name) == wanted)
-      :on(position else fail Problem.unknown_object)
-    }
+    "on" if not rest.is_empty() => :on(parse_target(rest, town))
     else => fail Problem.bad_word
   }
 }
 
+spec fn is_on_hidden(cue: Cue, town: Scene) -> Bool {
+  cue.choice is :on(object) and not is_exposed(town.skyline, object)
+}
+
 fn parse_cue(line_number: Int, line: Str, town: Scene) -> (Cue, Pace) {
+  claim if succeeds { not is_on_hidden(result.0, town) }
+
   ("at", after_at) = split_word(line) else fail Problem.bad_time
   (time, after_time) = split_word(after_at)
   var pace = Pace { at: parse_time(time) else fail Problem.bad_time }
@@ -111,13 +128,13 @@ pub fn parse(
 ) -> Sheet {
   // No cue sets off a search for a hidden object.
   claim if succeeds {
-    every cue in result.cues {
-      if cue.choice is :on(object) { is_exposed(town.skyline, town.skyline.objects[object]) }
-    }
+    every cue in result.cues { not is_on_hidden(cue, town) }
   }
 
   var sheet = Sheet { cues: [], timeline: Timeline.new(rate, leaders, loop_time) }
   for (number, line) in scene.numbered_lines(text) {
+    invariant every cue in sheet.cues { not is_on_hidden(cue, town) }
+
     sheet.add(number, line, town) catch failure {
       message = match failure {
         Problem(problem) => problem.message

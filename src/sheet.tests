@@ -154,6 +154,26 @@ test "a mistake in a cue names its line" {
     == Mistake { line: 3, message }
 }
 
+test "an object is hidden unless it's next to open air on the grid, if only diagonally" {
+  (objects, name, is_hidden) = each(
+    ("roof A: 2,4 6,4\nrod B: 4,3", "B", true),
+    ("roof A: 2,4 6,4\nrod B: 4,4", "B", false),
+    ("roof A: 2,4 6,4\nroof B: 2,4 6,4", "B", false),  // A gets all of their strikes.
+    ("roof A: 2,2 6,6\nrod B: 4,3", "B", false),
+    ("roof A: 2,2 6,6\nrod B: 4,2", "B", true),
+    ("roof A: 2,4 8,4\nrod B: 8,3", "B", true),
+    ("roof A: 2,8 6,8\nrod B: 4,8", "B", true),
+    ("roof A: 0,1 8,1", "open ground", true),
+    ("roof A: 0,1 7,1", "open ground", false),
+  )
+  town = scene.parse("backdrop 8 8\ncloud 0,8\n{objects}", 8)
+  if is_hidden {
+    expect parse_target(name, town) fails Problem.hidden_object
+  } else {
+    expect parse_target(name, town) succeeds
+  }
+}
+
 test "a sheet needs a cue" {
   expect read_sheet(each("", "# Act one\n\n")) fails Mistake { line: none, .. }
 }

@@ -85,17 +85,48 @@ pub fn Skyline.is_grounded(self, point: Point) -> Bool {
   @objects.any(object => object.covers(point))
 }
 
-// Says whether one of the object's points on the grid is next to open air.
-pub spec fn is_exposed(skyline: Skyline, object: Object) -> Bool {
-  any point: Point {
-    any air: Point {
-      skyline.grid.has(point)
-        and is_under(object.outline, point.x, point.y)
-        and skyline.grid.has(air)
-        and air.is_next_to(point)
-        and not skyline.is_grounded(air)
+spec fn is_next_to_air(skyline: Skyline, point: Point) -> Bool {
+  any air: Point {
+    skyline.grid.has(air) and air.is_next_to(point) and not skyline.is_grounded(air)
+  }
+}
+
+// Says whether the object at this position has a point on the grid that's next to open air.
+pub spec fn is_exposed(skyline: Skyline, object: Size) -> Bool {
+  object < skyline.objects.size and any point: Point {
+    skyline.grid.has(point)
+      and is_under(skyline.objects[object].outline, point.x, point.y)
+      and is_next_to_air(skyline, point)
+  }
+}
+
+pub fn Skyline.hides(self, object: Size) -> Bool {
+  require object < @objects.size
+  claim result == not is_exposed(self, object)
+
+  for x in 0..@grid.width + 1 {
+    invariant every point: Point {
+      if point.x < x and @grid.has(point) and is_under(@objects[object].outline, point.x, point.y) {
+        not is_next_to_air(self, point)
+      }
+    }
+
+    // Nothing overhangs, so if there's air beside a column at all, it's as high as the column
+    // reaches.
+    top = @objects[object].top(x) else continue
+    peak = Point { x, y: min(top, @grid.height) }
+    if @grid.neighbors(peak).any(near => not @is_grounded(near)) { return false }
+
+    prove every near: Point {
+      if @grid.has(near) and x - 1 <= near.x <= x + 1 and near.y <= peak.y + 1 {
+        @is_grounded(near)
+      }
+    } by {
+      prove @is_grounded(Point { x: near.x, y: max(near.y, peak.y) })
     }
   }
+
+  true
 }
 
 // Returns the position of the object that a point is part of, or none in the open air. Where
