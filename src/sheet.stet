@@ -133,8 +133,6 @@ pub fn parse(
 
   var sheet = Sheet { cues: [], timeline: Timeline.new(rate, leaders, loop_time) }
   for (number, line) in scene.numbered_lines(text) {
-    invariant every cue in sheet.cues { not is_on_hidden(cue, town) }
-
     sheet.add(number, line, town) catch failure {
       message = match failure {
         Problem(problem) => problem.message

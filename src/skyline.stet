@@ -104,19 +104,12 @@ pub fn Skyline.hides(self, object: Size) -> Bool {
   require object < @objects.size
   claim result == not is_exposed(self, object)
 
-  for x in 0..@grid.width + 1 {
-    invariant every point: Point {
-      if point.x < x and @grid.has(point) and is_under(@objects[object].outline, point.x, point.y) {
-        not is_next_to_air(self, point)
-      }
-    }
-
-    // Nothing overhangs, so if there's air beside a column at all, it's as high as the column
-    // reaches.
+  for x in 0..=@grid.width {
     top = @objects[object].top(x) else continue
     peak = Point { x, y: min(top, @grid.height) }
     if @grid.neighbors(peak).any(near => not @is_grounded(near)) { return false }
 
+    // Nothing overhangs, so there's no air beside the points below the peak either.
     prove every near: Point {
       if @grid.has(near) and x - 1 <= near.x <= x + 1 and near.y <= peak.y + 1 {
         @is_grounded(near)
