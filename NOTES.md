@@ -1,10 +1,13 @@
 # Notes
 
 ## Open questions about the spec
-- **Should a loop be refused if it flashes too fast across its join?** The ticket lists no such
-  refusal, but the audience sees the loop's end and its beginning within one second, and rule 9 is
-  there to prevent seizures. So here it's refused, at the line of the late cue that adds the fourth
-  flash, though the same sheet plays without `--loop`. A longer loop mends it.
+- **Should two storms that are played into one folder at once take turns?** Nothing locks the
+  folder, so rule 16 holds for one run at a time, and two at once can still mix their frames.
+- **Should a folder with a stray frame, such as `frame-0007.ppm`, be refused?** The program never
+  saves that name, so a storm wouldn't replace it, and may not remove it. It stays, unless its number
+  is past the storm's end and the folder is refused. A player that takes every PPM would show it.
+- **Is a comment that begins with a digit worth refusing too?** By the one rule for `#`,
+  `rod Pole 8,5 #2 was: 2,2` is a rod at 2,2 that's named `Pole 8,5 #2 was`.
 
 ## Rules that must always hold
 1. Every lit branch connects back to the cloud by exactly one path, and a picture shows the bolt in
