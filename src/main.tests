@@ -234,6 +234,32 @@ const market_town = """
   rod Cellar pipe: 25,4
   """
 
+// Spells out market_town's whole tally, given the bolts of just the objects that were struck.
+fn market_tally(struck: [(Str, List<Int>)]) -> Text {
+  var text = "object         kind    strikes  bolts\n"
+  for row in [
+    "Barn           roof  ",
+    "St Anne's      spire ",
+    "Town hall      roof  ",
+    "Town hall rod  rod   ",
+    "Mill           roof  ",
+    "Mill rod       rod   ",
+    "Cellar pipe    rod   ",
+    "open ground    ground",
+  ] {
+    bolts = struck.first_where(((name, _)) => name == row.cut_text("  ").0)?.1 else []
+    listed = bolts.map(number => "{number}").join(" ")
+    line = row + "{bolts.size}".pad_start(9) + "  {listed}"
+    text.add("{line.trim_end()}\n")
+  }
+
+  text
+}
+
+fn storm_printout(timing: Str, strikes: Str) -> CommandResult {
+  CommandResult { stdout: "{timing}\n\n{strikes}" }
+}
+
 fn run_sheet(cues: Str, options: Str = "") -> CommandResult {
   write_file("town", market_town)
   write_file("sheet", cues)
@@ -244,24 +270,13 @@ test "a storm prints each cue's frames, the total and the tally" with scenarios 
   set_time_limit(120s)
   with_tool(() => {
     cues = "# Act two\nat 2 bolt 3\n\nat 6.5 from 140,85 flashes 3 thunder 0.2 on Mill rod\n"
-    expect run_sheet(cues) == CommandResult {
-      stdout: """
-        bolt 3 on St Anne's: frames 46-54, flashes 50, thunder 63
-        bolt 1 on Mill rod: frames 159-177, flashes 163 168 173, thunder 168
-        243 frames at 25 a second
-
-        object         kind    strikes  bolts
-        Barn           roof          0
-        St Anne's      spire         1  3
-        Town hall      roof          0
-        Town hall rod  rod           0
-        Mill           roof          0
-        Mill rod       rod           1  1
-        Cellar pipe    rod           0
-        open ground    ground        0
-
-        """,
-    }
+    timing = """
+      bolt 3 on St Anne's: frames 46-54, flashes 50, thunder 63
+      bolt 1 on Mill rod: frames 159-177, flashes 163 168 173, thunder 168
+      243 frames at 25 a second
+      """
+    strikes = market_tally([("St Anne's", [3]), ("Mill rod", [1])])
+    expect run_sheet(cues) == storm_printout(timing, strikes)
   })
 }
 
@@ -269,25 +284,14 @@ test "a storm's tally is in cue order, and it ends with its latest thunder" with
   set_time_limit(120s)
   with_tool(() => {
     cues = "at 0.58 thunder 10 on St Anne's\nat 2 thunder 0 flashes 2 on St Anne's\nat 4 bolt 3\n"
-    expect run_sheet(cues) == CommandResult {
-      stdout: """
-        bolt 7 on St Anne's: frames 11-19, flashes 15, thunder 265
-        bolt 8 on St Anne's: frames 46-59, flashes 50 55, thunder 50
-        bolt 3 on St Anne's: frames 96-104, flashes 100, thunder 113
-        340 frames at 25 a second
-
-        object         kind    strikes  bolts
-        Barn           roof          0
-        St Anne's      spire         3  7 8 3
-        Town hall      roof          0
-        Town hall rod  rod           0
-        Mill           roof          0
-        Mill rod       rod           0
-        Cellar pipe    rod           0
-        open ground    ground        0
-
-        """,
-    }
+    timing = """
+      bolt 7 on St Anne's: frames 11-19, flashes 15, thunder 265
+      bolt 8 on St Anne's: frames 46-59, flashes 50 55, thunder 50
+      bolt 3 on St Anne's: frames 96-104, flashes 100, thunder 113
+      340 frames at 25 a second
+      """
+    strikes = market_tally([("St Anne's", [7, 8, 3])])
+    expect run_sheet(cues) == storm_printout(timing, strikes)
   })
 }
 
@@ -295,25 +299,14 @@ test "a storm may begin at frame 0, and flash again just a second later" with sc
   set_time_limit(120s)
   with_tool(() => {
     cues = "at 0 flashes 3 bolt 1\nat 1 bolt 2\nat 1.208 from 20,85 on Barn\n"
-    expect run_sheet(cues, "--fps 24 --leaders 0") == CommandResult {
-      stdout: """
-        bolt 1 on Town hall rod: frames 0-14, flashes 0 5 10, thunder 12
-        bolt 2 on Town hall rod: frames 24-28, flashes 24, thunder 36
-        bolt 7 on Barn: frames 29-33, flashes 29, thunder 41
-        113 frames at 24 a second
-
-        object         kind    strikes  bolts
-        Barn           roof          1  7
-        St Anne's      spire         0
-        Town hall      roof          0
-        Town hall rod  rod           2  1 2
-        Mill           roof          0
-        Mill rod       rod           0
-        Cellar pipe    rod           0
-        open ground    ground        0
-
-        """,
-    }
+    timing = """
+      bolt 1 on Town hall rod: frames 0-14, flashes 0 5 10, thunder 12
+      bolt 2 on Town hall rod: frames 24-28, flashes 24, thunder 36
+      bolt 7 on Barn: frames 29-33, flashes 29, thunder 41
+      113 frames at 24 a second
+      """
+    strikes = market_tally([("Barn", [7]), ("Town hall rod", [1, 2])])
+    expect run_sheet(cues, "--fps 24 --leaders 0") == storm_printout(timing, strikes)
   })
 }
 
@@ -344,24 +337,13 @@ test "a comment doesn't swallow the cue or the object on the next line" with sce
   with_tool(() => {
     write_file("town", "{town}\r")
     write_file("sheet", "# act 2\u{2028}at 1 bolt 1\n# later\rat 3 bolt 3\n")
-    expect run_command("town --grid 40 --storm sheet") == CommandResult {
-      stdout: """
-        bolt 1 on Town hall rod: frames 21-29, flashes 25, thunder 38
-        bolt 3 on St Anne's: frames 71-79, flashes 75, thunder 88
-        163 frames at 25 a second
-
-        object         kind    strikes  bolts
-        Barn           roof          0
-        St Anne's      spire         1  3
-        Town hall      roof          0
-        Town hall rod  rod           1  1
-        Mill           roof          0
-        Mill rod       rod           0
-        Cellar pipe    rod           0
-        open ground    ground        0
-
-        """,
-    }
+    timing = """
+      bolt 1 on Town hall rod: frames 21-29, flashes 25, thunder 38
+      bolt 3 on St Anne's: frames 71-79, flashes 75, thunder 88
+      163 frames at 25 a second
+      """
+    strikes = market_tally([("St Anne's", [3]), ("Town hall rod", [1])])
+    expect run_command("town --grid 40 --storm sheet") == storm_printout(timing, strikes)
   })
 }
 
@@ -760,24 +742,13 @@ test "a loop prints its own length, and says that it's looped" with scenarios {
   set_time_limit(120s)
   with_tool(() => {
     cues = "at 2 bolt 3\nat 6.5 from 140,85 flashes 3 thunder 0.2 on Mill rod\n"
-    expect run_sheet(cues, "--loop 7.5 --size 160 --out show") == CommandResult {
-      stdout: """
-        bolt 3 on St Anne's: frames 46-54, flashes 50, thunder 63
-        bolt 1 on Mill rod: frames 159-177, flashes 163 168 173, thunder 168
-        188 frames at 25 a second, looped
-
-        object         kind    strikes  bolts
-        Barn           roof          0
-        St Anne's      spire         1  3
-        Town hall      roof          0
-        Town hall rod  rod           0
-        Mill           roof          0
-        Mill rod       rod           1  1
-        Cellar pipe    rod           0
-        open ground    ground        0
-
-        """,
-    }
+    timing = """
+      bolt 3 on St Anne's: frames 46-54, flashes 50, thunder 63
+      bolt 1 on Mill rod: frames 159-177, flashes 163 168 173, thunder 168
+      188 frames at 25 a second, looped
+      """
+    strikes = market_tally([("St Anne's", [3]), ("Mill rod", [1])])
+    expect run_sheet(cues, "--loop 7.5 --size 160 --out show") == storm_printout(timing, strikes)
   })
 }
 
@@ -785,24 +756,13 @@ test "a cue's line gives the frame that its thunder comes round to" with scenari
   set_time_limit(120s)
   with_tool(() => {
     cues = "at 1.5 thunder 10 on St Anne's\nat 2 thunder 1 bolt 1\n"
-    expect run_sheet(cues, "--loop 3 --fps 30") == CommandResult {
-      stdout: """
-        bolt 3 on St Anne's: frames 41-50, flashes 45, thunder 75
-        bolt 1 on Town hall rod: frames 56-65, flashes 60, thunder 0
-        90 frames at 30 a second, looped
-
-        object         kind    strikes  bolts
-        Barn           roof          0
-        St Anne's      spire         1  3
-        Town hall      roof          0
-        Town hall rod  rod           1  1
-        Mill           roof          0
-        Mill rod       rod           0
-        Cellar pipe    rod           0
-        open ground    ground        0
-
-        """,
-    }
+    timing = """
+      bolt 3 on St Anne's: frames 41-50, flashes 45, thunder 75
+      bolt 1 on Town hall rod: frames 56-65, flashes 60, thunder 0
+      90 frames at 30 a second, looped
+      """
+    strikes = market_tally([("St Anne's", [3]), ("Town hall rod", [1])])
+    expect run_sheet(cues, "--loop 3 --fps 30") == storm_printout(timing, strikes)
   })
 }
 
@@ -811,24 +771,13 @@ test "a loop's length is rounded as a cue's time is, and a cue may end in its la
   set_time_limit(120s)
   with_tool(() => {
     cues = "at 1.5 flashes 2 bolt 2\nat 4.8 bolt 5\n"
-    expect run_sheet(cues, "--loop 4.98") == CommandResult {
-      stdout: """
-        bolt 2 on Town hall rod: frames 34-47, flashes 38 43, thunder 51
-        bolt 5 on Town hall: frames 116-124, flashes 120, thunder 8
-        125 frames at 25 a second, looped
-
-        object         kind    strikes  bolts
-        Barn           roof          0
-        St Anne's      spire         0
-        Town hall      roof          1  5
-        Town hall rod  rod           1  2
-        Mill           roof          0
-        Mill rod       rod           0
-        Cellar pipe    rod           0
-        open ground    ground        0
-
-        """,
-    }
+    timing = """
+      bolt 2 on Town hall rod: frames 34-47, flashes 38 43, thunder 51
+      bolt 5 on Town hall: frames 116-124, flashes 120, thunder 8
+      125 frames at 25 a second, looped
+      """
+    strikes = market_tally([("Town hall", [5]), ("Town hall rod", [2])])
+    expect run_sheet(cues, "--loop 4.98") == storm_printout(timing, strikes)
   })
 }
 
@@ -836,23 +785,12 @@ test "a loop may go on long after its last thunder" with scenarios {
   set_time_limit(120s)
   with_tool(() => {
     cues = "at 1.25 thunder 2 bolt 4\n"
-    expect run_sheet(cues, "--loop 600 --fps 24 --leaders 0") == CommandResult {
-      stdout: """
-        bolt 4 on Town hall rod: frames 30-34, flashes 30, thunder 78
-        14400 frames at 24 a second, looped
-
-        object         kind    strikes  bolts
-        Barn           roof          0
-        St Anne's      spire         0
-        Town hall      roof          0
-        Town hall rod  rod           1  4
-        Mill           roof          0
-        Mill rod       rod           0
-        Cellar pipe    rod           0
-        open ground    ground        0
-
-        """,
-    }
+    timing = """
+      bolt 4 on Town hall rod: frames 30-34, flashes 30, thunder 78
+      14400 frames at 24 a second, looped
+      """
+    strikes = market_tally([("Town hall rod", [4])])
+    expect run_sheet(cues, "--loop 600 --fps 24 --leaders 0") == storm_printout(timing, strikes)
   })
 }
 
