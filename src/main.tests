@@ -16,6 +16,26 @@ fn with_tool(steps: fn()) {
   scenarios.run(main, autostart: false, files: [("village", village)], steps)
 }
 
+// These options keep a run that saves pictures quick.
+const small = "--grid 16 --size 32"
+
+// Runs the command on a scene, which goes in the file `town`.
+fn run_scene(town: Str, options: Str) -> CommandResult {
+  write_file("town", town)
+  run_command("town {options}".trim())
+}
+
+// The same, with cues, which go in the file `sheet`. It saves nothing unless the options say to.
+fn run_storm(town: Str, cues: Str, options: Str = "") -> CommandResult {
+  write_file("sheet", cues)
+  run_scene(town, "--storm sheet {options}")
+}
+
+// Saves a small storm over the village in the folder `out`.
+fn save_storm(cues: Str, options: Str = "") -> CommandResult {
+  run_storm(village, cues, "{small} -o out {options}")
+}
+
 // Returns each bolt's number in a printed tally, with the first word of its object's name.
 fn listed_strikes(report: Str) -> List<(Int, Text)> {
   var strikes = List<(Int, Text)>()
@@ -30,8 +50,8 @@ fn listed_strikes(report: Str) -> List<(Int, Text)> {
 
 test "a strike on a rod isn't tallied for the roof under it" with scenarios {
   with_tool(() => {
-    write_file("close", "backdrop 8 8\nroof Hall: 0,2 8,2\nrod Pole: 4,6\ncloud 4,7")
-    expect run_command("close --grid 8 -n 3") == CommandResult {
+    town = "backdrop 8 8\nroof Hall: 0,2 8,2\nrod Pole: 4,6\ncloud 4,7"
+    expect run_scene(town, "--grid 8 -n 3") == CommandResult {
       stdout: """
         object       kind    strikes  bolts
         Hall         roof          0
@@ -46,8 +66,8 @@ test "a strike on a rod isn't tallied for the roof under it" with scenarios {
 test "what's hidden inside a spire gets none of its strikes" with scenarios {
   hidden = each("rod Hidden: 10,13", "spire Hidden: 10,13 wide 2 tall 11")
   with_tool(() => {
-    write_file("church", "backdrop 20 20\ncloud 13,19\nspire Spire: 10,14 wide 4 tall 12\n{hidden}")
-    strikes = listed_strikes(run_command("church --grid 20 -n 10").stdout)
+    town = "backdrop 20 20\ncloud 13,19\nspire Spire: 10,14 wide 4 tall 12\n{hidden}"
+    strikes = listed_strikes(run_scene(town, "--grid 20 -n 10").stdout)
     expect strikes.size == 10 and strikes.all(((_, name)) => name == "Spire")
   })
 }
@@ -85,15 +105,13 @@ test "a bad scene or option exits with 2, and says what's wrong" with scenarios 
 test "a mistyped object doesn't take its measurements from a comment" with scenarios {
   line = each("rod Pole 8,5 # old: 2,2", "rod Pole: 8, 5 # old: 2,2")
   with_tool(() => {
-    write_file("town", "backdrop 16 9\ncloud 8,8\nrod Pole #2: 12,5\n{line}\n")
-    result = run_command("town --grid 40")
+    town = "backdrop 16 9\ncloud 8,8\nrod Pole #2: 12,5\n{line}\n"
+    result = run_scene(town, "--grid 40")
     expect result.exit_code == 2 and result.stdout == "" and result.stderr.contains("town:4:")
   })
 }
 
 fn saved(path: Str) -> List<u8> { read_file_bytes(path) else panic("{path} is missing") }
-
-const small = "--grid 16 --size 32"
 
 test "the folder gets each flash and the tally, and a bolt can be made again alone" with scenarios {
   with_tool(() => {
@@ -146,8 +164,8 @@ test "each leading frame is saved before the flash, with more light than the las
 
 test "in a small picture, the last leading frame leaves the struck tip dark" with scenarios {
   with_tool(() => {
-    write_file("close", "backdrop 8 8\nrod Pole: 4,4\ncloud 4,7")
-    result = run_command("close --grid 32 --size 8 -n 1 --focus 8 --leaders 9 --bolt-only -o out")
+    town = "backdrop 8 8\nrod Pole: 4,4\ncloud 4,7"
+    result = run_scene(town, "--grid 32 --size 8 -n 1 --focus 8 --leaders 9 --bolt-only -o out")
     expect listed_strikes(result.stdout) == [(1, "Pole")]
     [leader, flash] = ["09-leader", "10-flash"].map(name => {
       saved("out/bolt-001-{name}.ppm").last_items(3 * 8 * 8)[3 * (4 * 8 + 4)]
@@ -260,12 +278,6 @@ fn storm_printout(timing: Str, strikes: Str) -> CommandResult {
   CommandResult { stdout: "{timing}\n\n{strikes}" }
 }
 
-fn run_sheet(cues: Str, options: Str = "") -> CommandResult {
-  write_file("town", market_town)
-  write_file("sheet", cues)
-  run_command("town --grid 40 --storm sheet {options}".trim())
-}
-
 test "a storm prints each cue's frames, the total and the tally" with scenarios {
   set_time_limit(120s)
   with_tool(() => {
@@ -276,7 +288,7 @@ test "a storm prints each cue's frames, the total and the tally" with scenarios 
       243 frames at 25 a second
       """
     strikes = market_tally([("St Anne's", [3]), ("Mill rod", [1])])
-    expect run_sheet(cues) == storm_printout(timing, strikes)
+    expect run_storm(market_town, cues, "--grid 40") == storm_printout(timing, strikes)
   })
 }
 
@@ -291,7 +303,7 @@ test "a storm's tally is in cue order, and it ends with its latest thunder" with
       340 frames at 25 a second
       """
     strikes = market_tally([("St Anne's", [7, 8, 3])])
-    expect run_sheet(cues) == storm_printout(timing, strikes)
+    expect run_storm(market_town, cues, "--grid 40") == storm_printout(timing, strikes)
   })
 }
 
@@ -306,7 +318,8 @@ test "a storm may begin at frame 0, and flash again just a second later" with sc
       113 frames at 24 a second
       """
     strikes = market_tally([("Barn", [7]), ("Town hall rod", [1, 2])])
-    expect run_sheet(cues, "--fps 24 --leaders 0") == storm_printout(timing, strikes)
+    expect run_storm(market_town, cues, "--grid 40 --fps 24 --leaders 0")
+      == storm_printout(timing, strikes)
   })
 }
 
@@ -325,7 +338,7 @@ test "a bad cue exits with 2, and gives the sheet and the line" with scenarios {
     ("# Nothing yet\n", "sheet: the sheet needs a cue"),
   )
   with_tool(() => {
-    result = run_sheet(cues)
+    result = run_storm(market_town, cues, "--grid 40")
     expect result.exit_code == 2 and result.stdout == ""
     expect result.stderr.starts_with("lightning: {message}")
   })
@@ -335,15 +348,14 @@ test "a comment doesn't swallow the cue or the object on the next line" with sce
   set_time_limit(120s)
   town = market_town.replace("\n", "\r").replace("rod Town", "# The tallest\u{85}rod Town")
   with_tool(() => {
-    write_file("town", "{town}\r")
-    write_file("sheet", "# act 2\u{2028}at 1 bolt 1\n# later\rat 3 bolt 3\n")
+    cues = "# act 2\u{2028}at 1 bolt 1\n# later\rat 3 bolt 3\n"
     timing = """
       bolt 1 on Town hall rod: frames 21-29, flashes 25, thunder 38
       bolt 3 on St Anne's: frames 71-79, flashes 75, thunder 88
       163 frames at 25 a second
       """
     strikes = market_tally([("St Anne's", [3]), ("Town hall rod", [1])])
-    expect run_command("town --grid 40 --storm sheet") == storm_printout(timing, strikes)
+    expect run_storm("{town}\r", cues, "--grid 40") == storm_printout(timing, strikes)
   })
 }
 
@@ -362,9 +374,7 @@ test "`on` finds a name that looks right, and the cue's line spells it as the ta
     """
   cues = "at 1 on Town hall\nat 3 on Hôtel\nat 5 on Pole #2\nat 7 from 140,85 on Cafe\u{301}\n"
   with_tool(() => {
-    write_file("town", town)
-    write_file("sheet", cues)
-    expect run_command("town --grid 40 --storm sheet") == CommandResult {
+    expect run_storm(town, cues, "--grid 40") == CommandResult {
       stdout: """
         bolt 5 on Town hall: frames 21-29, flashes 25, thunder 38
         bolt 3 on Hôtel: frames 71-79, flashes 75, thunder 88
@@ -416,18 +426,17 @@ fn expect_printable(typed: Str, is_good: Bool) {
 
 test "a scene can't have two Cafés that differ in how the accent is encoded" with scenarios {
   with_tool(() => {
-    write_file("town", "backdrop 16 9\ncloud 8,8\nroof Cafe\u{301}: 0,2 8,3\nroof Café: 8,2 16,3\n")
-    expect run_command("town --grid 40")
+    town = "backdrop 16 9\ncloud 8,8\nroof Cafe\u{301}: 0,2 8,3\nroof Café: 8,2 16,3\n"
+    expect run_scene(town, "--grid 40")
       == CommandResult { exit_code: 2, stderr: "lightning: town:4: another object has this name\n" }
   })
 }
 
 test "a cue on a hidden object is refused like any other bad line" with scenarios {
   with_tool(() => {
-    write_file("town", "backdrop 10 10\ncloud 5,10\nroof A: 0,0.5 10,0.5\nrod Pipe: 5,0.2\n")
+    town = "backdrop 10 10\ncloud 5,10\nroof A: 0,0.5 10,0.5\nrod Pipe: 5,0.2\n"
     for cues in ["at 1 on Pipe\nalso wrong\n", "at 1 on Pipe\n"] {
-      write_file("sheet", cues)
-      result = run_command("town --storm sheet")
+      result = run_storm(town, cues)
       expect result.exit_code == 2 and result.stdout == ""
       expect result.stderr.starts_with("lightning: sheet:1:") and result.stderr.contains("hidden")
     }
@@ -437,12 +446,8 @@ test "a cue on a hidden object is refused like any other bad line" with scenario
 test "a rod that's flush with a wall isn't hidden" with scenarios {
   set_time_limit(120s)
   with_tool(() => {
-    write_file(
-      "town",
-      "backdrop 160 90\ncloud 60,60\nroof Tower: 80,70 120,70\nrod Drainpipe: 80,60",
-    )
-    write_file("sheet", "at 1 on Drainpipe\n")
-    expect run_command("town --grid 40 --storm sheet") == CommandResult {
+    town = "backdrop 160 90\ncloud 60,60\nroof Tower: 80,70 120,70\nrod Drainpipe: 80,60"
+    expect run_storm(town, "at 1 on Drainpipe\n", "--grid 40") == CommandResult {
       stdout: """
         bolt 1 on Drainpipe: frames 21-29, flashes 25, thunder 38
         113 frames at 25 a second
@@ -474,18 +479,13 @@ test "options that don't go with a storm, or need one, exit with 2" with scenari
   })
 }
 
-fn run_village(cues: Str, options: Str = "") -> CommandResult {
-  write_file("sheet", cues)
-  run_command("village {small} --storm sheet -o out {options}".trim())
-}
-
 fn saved_frame(frame: Int) -> List<u8> { saved("out/frame-{frame.zero_pad(5)}.ppm") }
 
 test "a storm's folder gets every frame, the timing and the tally" with scenarios {
   set_time_limit(120s)
   looks = each("--seed 7 --leaders 2", "--focus 1 --leaders 2 --bolt-only")
   with_tool(() => {
-    result = run_village("at 0.2 flashes 2 thunder 0 bolt 3\nat 0.8 thunder 0 bolt 1", looks)
+    result = save_storm("at 0.2 flashes 2 thunder 0 bolt 3\nat 0.8 thunder 0 bolt 1", looks)
     expect read_file("out/timing.txt") is some(timing)
       and timing.ends_with("\n95 frames at 25 a second\n")
       and read_file("out/tally.txt") is some(tally)
@@ -520,7 +520,7 @@ test "a cue from elsewhere shows a moved scene's bolt, under the unmoved clouds"
   ) else panic("two")
 
   with_tool(() => {
-    expect run_village("at 0.16 from 3,8 thunder 0 bolt 2").exit_code == 0
+    expect save_storm("at 0.16 from 3,8 thunder 0 bolt 2").exit_code == 0
     expect saved_frame(4) == unmoved_clouds and unmoved_clouds != moved_clouds
   })
 }
@@ -564,7 +564,7 @@ test "a storm replaces the frames that it reaches, and leaves other pictures" wi
   with_tool(() => {
     others: List<Str> = ["bolt-001-5-flash.ppm", "frame-0007.ppm", "frame-00007.png", "rain.wav"]
     for name in others + ["frame-00112.ppm"] { write_file("out/{name}", "earlier") }
-    expect run_village("at 1 bolt 1").exit_code == 0
+    expect save_storm("at 1 bolt 1").exit_code == 0
     expect saved_frame(112) == saved_frame(0)
     expect others.all(name => read_file("out/{name}") == "earlier")
   })
@@ -576,7 +576,7 @@ test "a frame that can't be saved exits with 3, and leaves no old timing or tall
       write_file("out/{name}", "from an earlier run")
     }
 
-    result = run_village("at 1 bolt 1")
+    result = save_storm("at 1 bolt 1")
     expect result.exit_code == 3
       and result.stderr.contains("frame-00002.ppm")
       and result.stdout == ""
@@ -604,7 +604,7 @@ test "a storm removes nothing that it couldn't replace, and exits with 3" with s
       file_details.metadata(path, follow: false)
     })
 
-    result = run_village("at 1 bolt 1")
+    result = save_storm("at 1 bolt 1")
     expect result.exit_code == 3 and result.stderr.contains(name)
     after = scenarios.main_host().run_function(() => file_details.metadata(path, follow: false))
     expect before is not none and after == before and read_file("out/kept") == "earlier"
@@ -615,7 +615,7 @@ test "an interrupted storm leaves no frames or sound of the one before it" with 
   set_time_limit(120s)
   command = "village {small} --storm sheet --loop 20"
   with_tool(() => {
-    expect run_village("at 1 flashes 3 bolt 1", "--loop 20").exit_code == 0
+    expect save_storm("at 1 flashes 3 bolt 1", "--loop 20").exit_code == 0
     write_file("sheet", "at 0.4 flashes 3 bolt 2")
     expect run_command("{command} -o whole").exit_code == 0
 
@@ -662,7 +662,7 @@ const second_storm = "village --grid 4 --size 4 --storm sheet --fps 24"
 
 // Plays a storm into the folder `out`, and a second one elsewhere.
 fn two_storms(second_length: Str) -> [Show; 2] {
-  expect run_village("at 1 flashes 3 bolt 1", "--fps 24 --loop 3").exit_code == 0
+  expect save_storm("at 1 flashes 3 bolt 1", "--fps 24 --loop 3").exit_code == 0
   write_file("sheet", "at 0.4 flashes 3 bolt 2")
   expect run_command("{second_storm} --loop {second_length} -o whole").exit_code == 0
   [show_in("out"), show_in("whole")]
@@ -714,7 +714,7 @@ test "each thunder is its own bolt's, from its frame on, with silence elsewhere"
   }
 
   with_tool(() => {
-    result = run_village("at 1 thunder 4 bolt 7\nat 2 thunder 0 bolt 3", "--fps {rate}")
+    result = save_storm("at 1 thunder 4 bolt 7\nat 2 thunder 0 bolt 3", "--fps {rate}")
     expect result.stdout.contains("\n{8 * rate} frames at {rate} a second\n")
     expect saved_sound().map(sample => i32(sample)) == expected
   })
@@ -732,7 +732,7 @@ fn thunder_all_at_once() -> Text {
 test "twenty-six thunders at once don't clip" with scenarios {
   set_time_limit(120s)
   with_tool(() => {
-    expect run_village(thunder_all_at_once(), "--leaders 0").exit_code == 0
+    expect save_storm(thunder_all_at_once(), "--leaders 0").exit_code == 0
     sizes = saved_sound().map(sample => Int(sample).abs())
     expect sizes.max() == 29_204 and sizes.count(size => size == 29_204) == 1
   })
@@ -748,7 +748,8 @@ test "a loop prints its own length, and says that it's looped" with scenarios {
       188 frames at 25 a second, looped
       """
     strikes = market_tally([("St Anne's", [3]), ("Mill rod", [1])])
-    expect run_sheet(cues, "--loop 7.5 --size 160 --out show") == storm_printout(timing, strikes)
+    expect run_storm(market_town, cues, "--grid 40 --loop 7.5 --size 160 --out show")
+      == storm_printout(timing, strikes)
   })
 }
 
@@ -762,7 +763,8 @@ test "a cue's line gives the frame that its thunder comes round to" with scenari
       90 frames at 30 a second, looped
       """
     strikes = market_tally([("St Anne's", [3]), ("Town hall rod", [1])])
-    expect run_sheet(cues, "--loop 3 --fps 30") == storm_printout(timing, strikes)
+    expect run_storm(market_town, cues, "--grid 40 --loop 3 --fps 30")
+      == storm_printout(timing, strikes)
   })
 }
 
@@ -777,7 +779,7 @@ test "a loop's length is rounded as a cue's time is, and a cue may end in its la
       125 frames at 25 a second, looped
       """
     strikes = market_tally([("Town hall", [5]), ("Town hall rod", [2])])
-    expect run_sheet(cues, "--loop 4.98") == storm_printout(timing, strikes)
+    expect run_storm(market_town, cues, "--grid 40 --loop 4.98") == storm_printout(timing, strikes)
   })
 }
 
@@ -790,7 +792,8 @@ test "a loop may go on long after its last thunder" with scenarios {
       14400 frames at 24 a second, looped
       """
     strikes = market_tally([("Town hall rod", [4])])
-    expect run_sheet(cues, "--loop 600 --fps 24 --leaders 0") == storm_printout(timing, strikes)
+    expect run_storm(market_town, cues, "--grid 40 --loop 600 --fps 24 --leaders 0")
+      == storm_printout(timing, strikes)
   })
 }
 
@@ -805,7 +808,7 @@ test "a loop that's refused exits with 2, says why, and changes no file" with sc
   with_tool(() => {
     files = ["old/frame-00100.ppm", "old/timing.txt", "old/thunder.wav", "old/tally.txt"]
     for path in files { write_file(path, "from an earlier run") }
-    result = run_sheet(cues, "--loop {length} --size 160 --out old")
+    result = run_storm(market_town, cues, "--grid 40 --loop {length} --size 160 --out old")
     expect result.exit_code == 2 and result.stdout == "" and result.stderr.contains(message)
     expect files.all(path => read_file(path) == "from an earlier run")
     expect read_file_bytes("old/frame-00000.ppm") is none
@@ -834,7 +837,7 @@ test "a loop has the plain storm's pictures, and all of its thunder in every pas
   )
   cues = "at 0.2 flashes 2 thunder 0 bolt 3\nat 1.5 thunder 10 bolt 1\nat 2.8 thunder 0.2 bolt 2"
   with_tool(() => {
-    expect run_village(cues, "--fps {rate} --loop {length}").exit_code == 0
+    expect save_storm(cues, "--fps {rate} --loop {length}").exit_code == 0
     pictures = List.filled_by(frame_count, frame => saved_frame(frame))
     sound = saved_sound().map(sample => Int(sample))
     expect read_file_bytes("out/{frame_name(frame_count)}") is none
@@ -852,9 +855,9 @@ test "a loop has the plain storm's pictures, and all of its thunder in every pas
 test "loud thunder is turned down alike on both sides of the join" with scenarios {
   set_time_limit(120s)
   with_tool(() => {
-    expect run_village(thunder_all_at_once(), "--leaders 0 --loop 10.4").exit_code == 0
+    expect save_storm(thunder_all_at_once(), "--leaders 0 --loop 10.4").exit_code == 0
     sound = saved_sound().map(sample => Int(sample))
-    expect run_village(thunder_all_at_once(), "--leaders 0").exit_code == 0
+    expect save_storm(thunder_all_at_once(), "--leaders 0").exit_code == 0
     expect sound == heard_repeating(saved_sound(), 260 * 1920) and sound[0] != 0
   })
 }
