@@ -525,6 +525,17 @@ test "a cue from elsewhere shows a moved scene's bolt, under the unmoved clouds"
   })
 }
 
+fn all_files() -> Map<Text, List<u8>> { scenarios.main_host().edit_disk(disk => disk.files) }
+
+// Writes the files, and expects the command to exit with 2 and the message, and to change nothing.
+fn expect_harmless_refusal(files: [(Str, Str)], command: Str, message: Str) {
+  for (path, text) in files { write_file(path, text) }
+  before = all_files()
+  result = run_command(command)
+  expect result.exit_code == 2 and result.stdout == "" and result.stderr.contains(message)
+  expect all_files() == before
+}
+
 test "a storm that's refused changes no file" with scenarios {
   set_time_limit(120s)
   (cues, inputs, message) = each(
@@ -543,11 +554,7 @@ test "a storm that's refused changes no file" with scenarios {
       ("out/thunder.wav", cues),
       ("out/tally.txt", "from an earlier run"),
     ]
-    for (path, text) in files { write_file(path, text) }
-    result = run_command("{inputs} {small} -o out")
-    expect result.exit_code == 2 and result.stdout == "" and result.stderr.contains(message)
-    expect files.all(((path, text)) => read_file(path) == text)
-    expect read_file_bytes("out/frame-00000.ppm") is none
+    expect_harmless_refusal(files, "{inputs} {small} -o out", message)
   })
 }
 
@@ -806,12 +813,16 @@ test "a loop that's refused exits with 2, says why, and changes no file" with sc
     ("at 1 bolt 1\n", "2.999", "--loop"),
   )
   with_tool(() => {
-    files = ["old/frame-00100.ppm", "old/timing.txt", "old/thunder.wav", "old/tally.txt"]
-    for path in files { write_file(path, "from an earlier run") }
-    result = run_storm(market_town, cues, "--grid 40 --loop {length} --size 160 --out old")
-    expect result.exit_code == 2 and result.stdout == "" and result.stderr.contains(message)
-    expect files.all(path => read_file(path) == "from an earlier run")
-    expect read_file_bytes("old/frame-00000.ppm") is none
+    files = [
+      ("town", market_town),
+      ("sheet", cues),
+      ("old/frame-00100.ppm", "from an earlier run"),
+      ("old/timing.txt", "from an earlier run"),
+      ("old/thunder.wav", "from an earlier run"),
+      ("old/tally.txt", "from an earlier run"),
+    ]
+    command = "town --grid 40 --storm sheet --loop {length} --size 160 --out old"
+    expect_harmless_refusal(files, command, message)
   })
 }
 
