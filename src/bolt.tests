@@ -1,3 +1,4 @@
+import crc
 import ./grid
 import ./skyline
 import ./scene
@@ -139,4 +140,43 @@ test "a seed repeats its bolt, and another gives another" {
   }) else panic("three")
 
   expect again == first and other != first
+}
+
+// A designer keeps a bolt by noting its number. So if one of the next two tests fails, the change
+// has lost her bolts: undo it, and don't update the answers unless the owner accepts that loss.
+test "a small bolt keeps its shape" {
+  town = scene.parse("backdrop 16 12\ncloud 8,11\nroof Barn: 1,3 6,3\nrod Pole: 12,5", 16)
+  channel = grow_bolts(town, 1.8, 1, 1, 1)[0].channel
+  var rows = List.filled(13, List.filled(17, u8('.')))
+  for node in channel.nodes { rows[12 - node.at.y][node.at.x] = '*' }
+  expect rows.map(row => row.utf8_lossy()).join("\n") == """
+    .................
+    ........*........
+    .......**........
+    ......****.......
+    .....*.*.*.......
+    ......*...*......
+    ..........*......
+    ...........*.....
+    ............*....
+    .................
+    .................
+    .................
+    .................
+    """
+}
+
+// The grid is wider than the solver's patch, so that the patch's edges play a part.
+test "larger bolts keep every step, in order" {
+  set_time_limit(120s)
+  town = scene.parse("backdrop 48 32\ncloud 20,30\nroof A: 5,6 15,9\nrod B: 30,12", 48)
+  (seed, number, focus, node_count, checksum) = each(
+    (1, 1, 1.8, 64, 1_957_375_413),
+    (1, 2, 1.8, 63, 2_878_970_527),
+    (-7, 4_000_000_000, 1.0, 77, 1_042_578_313),
+    (2027, 65, 8.0, 23, 3_251_114_036),
+  )
+  nodes = grow_bolts(town, focus, seed, number, 1)[0].channel.nodes
+  steps = nodes.map(node => "{node.at.x},{node.at.y} from {node.parent}").join("\n")
+  expect (nodes.size, Int(crc.crc32(0, steps))) == (node_count, checksum)
 }
