@@ -2,37 +2,15 @@
 import random
 import unicode
 import server/scenarios { CommandResult, read_file, read_file_bytes, run_command, write_file }
+import ./commands {
+  frame_path, market_tally, market_town, run_scene, run_storm, save_storm, saved, saved_frame,
+  saved_sound, small, storm_printout, village,
+}
 import ./thunder
 
-const village = """
-  backdrop 16 12
-  cloud 8,11
-  roof Barn: 1,3 6,3
-  rod Pole: 12,5
-  """
-
-fn with_tool(steps: fn()) {
+// Takes the steps on a machine that has the command, and the village in a file of that name.
+pub fn with_tool(steps: fn()) {
   scenarios.run(main, autostart: false, files: [("village", village)], steps)
-}
-
-// These options keep a run that saves pictures quick.
-const small = "--grid 16 --size 32"
-
-// Runs the command on a scene, which goes in the file `town`.
-fn run_scene(town: Str, options: Str) -> CommandResult {
-  write_file("town", town)
-  run_command("town {options}".trim())
-}
-
-// The same, with cues, which go in the file `sheet`. It saves nothing unless the options say to.
-fn run_storm(town: Str, cues: Str, options: Str = "") -> CommandResult {
-  write_file("sheet", cues)
-  run_scene(town, "--storm sheet {options}")
-}
-
-// Saves a small storm over the village in the folder `out`.
-fn save_storm(cues: Str, options: Str = "") -> CommandResult {
-  run_storm(village, cues, "{small} -o out {options}")
 }
 
 // Returns each bolt's number in a printed tally, with the first word of its object's name.
@@ -109,8 +87,6 @@ test "a mistyped object doesn't take its measurements from a comment" with scena
     expect result.exit_code == 2 and result.stdout == "" and result.stderr.contains("town:4:")
   })
 }
-
-fn saved(path: Str) -> List<u8> { read_file_bytes(path) else panic("{path} is missing") }
 
 test "the folder gets each flash and the tally, and a bolt can be made again alone" with scenarios {
   with_tool(() => {
@@ -198,44 +174,6 @@ test "each option that shapes a bolt reaches its growth, and the others don't" w
       expect saved("out/bolt-003-{name}.ppm") == stage.paint(channel, frame)
     }
   })
-}
-
-const market_town = """
-  backdrop 160 90
-  cloud 80,85
-  roof Barn: 5,10 25,20 45,10
-  spire St Anne's: 56,37 wide 8 tall 16
-  roof Town hall: 95,16 108,26 121,16
-  rod Town hall rod: 108,38
-  roof Mill: 135,13 160,13
-  rod Mill rod: 150,34
-  rod Cellar pipe: 25,4
-  """
-
-// Spells out market_town's whole tally, given the bolts of just the objects that were struck.
-fn market_tally(struck: [(Str, List<Int>)]) -> Text {
-  var text = "object         kind    strikes  bolts\n"
-  for row in [
-    "Barn           roof  ",
-    "St Anne's      spire ",
-    "Town hall      roof  ",
-    "Town hall rod  rod   ",
-    "Mill           roof  ",
-    "Mill rod       rod   ",
-    "Cellar pipe    rod   ",
-    "open ground    ground",
-  ] {
-    bolts = struck.first_where(((name, _)) => name == row.cut_text("  ").0)?.1 else []
-    listed = bolts.map(number => "{number}").join(" ")
-    line = row + "{bolts.size}".pad_start(9) + "  {listed}"
-    text.add("{line.trim_end()}\n")
-  }
-
-  text
-}
-
-fn storm_printout(timing: Str, strikes: Str) -> CommandResult {
-  CommandResult { stdout: "{timing}\n\n{strikes}" }
 }
 
 test "a storm prints each cue's frames, the total and the tally" with scenarios {
@@ -439,8 +377,6 @@ test "options that don't go with a storm, or need one, exit with 2" with scenari
   })
 }
 
-fn saved_frame(frame: Int) -> List<u8> { saved("out/frame-{frame.zero_pad(5)}.ppm") }
-
 test "a storm's folder gets every frame, the timing and the tally" with scenarios {
   set_time_limit(120s)
   looks = each("--seed 7 --leaders 2", "--focus 1 --leaders 2 --bolt-only")
@@ -595,8 +531,8 @@ test "an interrupted storm leaves no frames or sound of the one before it" with 
     process.signal(:int)
     expect process.wait_for_exit(1s) == 130
     for frame in 0..500 {
-      expected = if frame <= 21 { read_file_bytes("whole/{frame_name(frame)}") } else { none }
-      expect read_file_bytes("out/{frame_name(frame)}") == expected
+      expected = if frame <= 21 { read_file_bytes(frame_path("whole", frame)) } else { none }
+      expect read_file_bytes(frame_path("out", frame)) == expected
     }
 
     expect read_file_bytes("out/thunder.wav") is none and read_file("out/timing.txt") is none
@@ -660,14 +596,6 @@ test "a kill, a power cut or a bad disk leaves the start of one storm" with scen
     expect storms.any(whole => left.is_start_of(whole))
     expect result.exit_code != 0 or left == storms[1]
   })
-}
-
-fn saved_sound(folder: Str = "out") -> List<i16> {
-  file = saved("{folder}/thunder.wav")
-  List.filled_by(
-    (file.size - 44) / 2,
-    at => i16.wrap(file.le16(44 + 2 * at) else panic("it's there")),
-  )
 }
 
 test "each thunder is its own bolt's, from its frame on, with silence elsewhere" with scenarios {
@@ -811,12 +739,12 @@ test "a loop has the plain storm's pictures, and all of its thunder in every pas
     expect save_storm(cues, "--fps {rate} --loop {length}").exit_code == 0
     pictures = List.filled_by(frame_count, frame => saved_frame(frame))
     sound = saved_sound().map(sample => Int(sample))
-    expect read_file_bytes("out/{frame_name(frame_count)}") is none
+    expect read_file_bytes(frame_path("out", frame_count)) is none
 
     expect run_command("village {small} --storm sheet --fps {rate} -o plain").exit_code == 0
     quiet = saved("plain/frame-00000.ppm")
     for frame, picture in pictures {
-      expect picture == (read_file_bytes("plain/{frame_name(frame)}") else quiet)
+      expect picture == (read_file_bytes(frame_path("plain", frame)) else quiet)
     }
 
     expect sound == heard_repeating(saved_sound("plain"), frame_count * 48_000 / rate)
