@@ -3,7 +3,8 @@ import random
 import unicode
 import server/scenarios { CommandResult, read_file, read_file_bytes, run_command, write_file }
 import ./commands {
-  frame_path, market_town, run_scene, run_storm, save_storm, saved, saved_frame, small, village,
+  frame_path, market_tally, market_town, run_scene, run_storm, save_storm, saved, saved_frame,
+  small, village,
 }
 
 // Takes the steps on a machine that has the command, and the village in a file of that name.
@@ -21,6 +22,14 @@ fn listed_strikes(report: Str) -> List<(Int, Text)> {
   }
 
   strikes.sorted()
+}
+
+test "by default, bolts 1 to 4 are grown and tallied" with scenarios {
+  set_time_limit(120s)
+  with_tool(() => {
+    strikes = market_tally([("St Anne's", [3]), ("Town hall rod", [1, 2, 4])])
+    expect run_scene(market_town, "--grid 40") == CommandResult { stdout: strikes }
+  })
 }
 
 test "a strike on a rod isn't tallied for the roof under it" with scenarios {
@@ -44,6 +53,24 @@ test "what's hidden inside a spire gets none of its strikes" with scenarios {
     town = "backdrop 20 20\ncloud 13,19\nspire Spire: 10,14 wide 4 tall 12\n{hidden}"
     strikes = listed_strikes(run_scene(town, "--grid 20 -n 10").stdout)
     expect strikes.size == 10 and strikes.all(((_, name)) => name == "Spire")
+  })
+}
+
+test "of two roofs that are the same, the first gets every strike, on one line" with scenarios {
+  town =
+    "backdrop 16 8\ncloud 8,8\nrod Pipe: 8,1\nroof Terrace: 0,3 16,3\nroof Same again: 0,3 16,3"
+  numbers = List.filled_by(66, offset => "{offset + 5}").join(" ")
+  with_tool(() => {
+    expect run_scene(town, "--grid 16 --first 5 -n 66") == CommandResult {
+      stdout: """
+        object       kind    strikes  bolts
+        Pipe         rod           0
+        Terrace      roof         66  {numbers}
+        Same again   roof          0
+        open ground  ground        0
+
+        """,
+    }
   })
 }
 
@@ -77,6 +104,36 @@ test "a bad scene or option exits with 2, and says what's wrong" with scenarios 
   })
 }
 
+test "a mistake that's at no line names just the file" with scenarios {
+  with_tool(() => {
+    expect run_scene("backdrop 16 8\nrod Pole: 8,4\n", "--grid 16") == CommandResult {
+      exit_code: 2,
+      stderr: "lightning: town: the scene needs a starting place, such as `cloud 800,840`\n",
+    }
+  })
+}
+
+test "a name runs to its line's last colon, even through a comment that begins with a digit"
+    with scenarios {
+  town = """
+    backdrop 16 8
+    cloud 2,3
+    spire St Anne's: east: 12,6 wide 2 tall 3
+    rod Pole 8,5 #2 was: 2,2
+    """
+  with_tool(() => {
+    expect run_scene(town, "--grid 16 -n 2") == CommandResult {
+      stdout: """
+        object           kind    strikes  bolts
+        St Anne's: east  spire         0
+        Pole 8,5 #2 was  rod           2  1 2
+        open ground      ground        0
+
+        """,
+    }
+  })
+}
+
 test "a mistyped object doesn't take its measurements from a comment" with scenarios {
   line = each("rod Pole 8,5 # old: 2,2", "rod Pole: 8, 5 # old: 2,2")
   with_tool(() => {
@@ -99,6 +156,24 @@ test "the folder gets each flash and the tally, and a bolt can be made again alo
   })
 }
 
+test "a run saves just its pictures and the tally, with longer names from bolt 1000 on"
+    with scenarios {
+  set_time_limit(120s)
+  bolts = "--grid 40 --seed 7 --focus 1 --first 998 --bolts 6"
+  strikes = market_tally([("St Anne's", [998, 1002]), ("Town hall rod", [999, 1000, 1001, 1003])])
+  var expected: List<Text> = ["loose/tally.txt"]
+  for number in 998..=1003 {
+    for name in ["1-leader", "2-flash"] { expected.push("loose/bolt-{number}-{name}.ppm") }
+  }
+
+  with_tool(() => {
+    expect run_scene(market_town, "{bolts} --leaders 1 --size 160 --bolt-only --out loose")
+      == CommandResult { stdout: strikes }
+    expect all_files().keys().filter(path => path.starts_with("loose/")).sorted()
+      == expected.sorted()
+  })
+}
+
 test "the scene is never overwritten" with scenarios {
   name = each("tally.txt", "bolt-001-5-flash.ppm")
   with_tool(() => {
@@ -106,6 +181,13 @@ test "the scene is never overwritten" with scenarios {
     expect run_command("out/{name} {small} -o out")
       == CommandResult { exit_code: 2, stderr: "lightning: {name} would replace the scene\n" }
     expect read_file("out/{name}") == village
+  })
+}
+
+test "a run whose tally would replace its scene changes no file" with scenarios {
+  with_tool(() => {
+    command = "loose/tally.txt --grid 40 --size 160 --out loose"
+    expect_harmless_refusal([("loose/tally.txt", market_town)], command, "would replace the scene")
   })
 }
 
@@ -327,6 +409,16 @@ test "a frame that can't be saved exits with 3, and leaves no old timing or tall
       and result.stderr.contains("frame-00002.ppm")
       and result.stdout == ""
     expect read_file("out/tally.txt") is none and read_file("out/timing.txt") is none
+  })
+}
+
+test "a folder that has a frame's name keeps what's in it" with scenarios {
+  with_tool(() => {
+    write_file("show/frame-00002.ppm/notes", "keep\n")
+    result = run_storm(market_town, "at 1 bolt 1\n", "--grid 40 --size 160 --out show")
+    expect result.exit_code == 3 and result.stdout == ""
+    expect result.stderr.contains("frame-00002.ppm")
+    expect read_file("show/frame-00002.ppm/notes") == "keep\n"
   })
 }
 

@@ -65,6 +65,7 @@ test "a bad cue exits with 2, and gives the sheet and the line" with scenarios {
     ("at 1 on Town hall rod\nat 3 from 108,44 on Barn\n", "sheet:2: no bolt up to 200"),
     ("at 1 bolt 5\nat 3 bolt 6\nat 5 from 20,85 bolt 5\n", "sheet:3: an earlier cue names"),
     ("# act 2\r\nat 1 bolt 1\n# again\u{2029}at 3 bolt 1\n", "sheet:4: an earlier cue names"),
+    ("at 1 bolt 1\nat 3 from 108,20 bolt 2\nat 5 on Cellar pipe\n", "sheet:2: the starting place"),
     ("# Nothing yet\n", "sheet: the sheet needs a cue"),
   )
   with_tool(() => {
