@@ -145,7 +145,7 @@ pub fn numbered_bolt(town: Scene, focus: Focus, seed: Int, number: Int) -> Bolt 
   grow(town, focus, edit rng)
 }
 
-pub fn grow_bolts(town: Scene, focus: Focus, seed: Int, first: Int, count: Size) -> List<Bolt> {
+pub fn grow_batch(town: Scene, focus: Focus, seed: Int, first: Int, count: Size) -> List<Bolt> {
   claim result.size == count
   claim every offset in 0..count {
     identical(result[offset], numbered_bolt(town, focus, seed, first + offset))

@@ -146,7 +146,7 @@ test "a seed repeats its bolt, and another gives another" {
 // has lost her bolts: undo it, and don't update the answers unless the owner accepts that loss.
 test "a small bolt keeps its shape" {
   town = scene.parse("backdrop 16 12\ncloud 8,11\nroof Barn: 1,3 6,3\nrod Pole: 12,5", 16)
-  channel = grow_bolts(town, 1.8, 1, 1, 1)[0].channel
+  channel = grow_batch(town, 1.8, 1, 1, 1)[0].channel
   var rows = List.filled(13, List.filled(17, u8('.')))
   for node in channel.nodes { rows[12 - node.at.y][node.at.x] = '*' }
   expect rows.map(row => row.utf8_lossy()).join("\n") == """
@@ -176,7 +176,7 @@ test "larger bolts keep every step, in order" {
     (-7, 4_000_000_000, 1.0, 77, 1_042_578_313),
     (2027, 65, 8.0, 23, 3_251_114_036),
   )
-  nodes = grow_bolts(town, focus, seed, number, 1)[0].channel.nodes
+  nodes = grow_batch(town, focus, seed, number, 1)[0].channel.nodes
   steps = nodes.map(node => "{node.at.x},{node.at.y} from {node.parent}").join("\n")
   expect (nodes.size, Int(crc.crc32(0, steps))) == (node_count, checksum)
 }

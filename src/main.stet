@@ -6,7 +6,7 @@ import cli
 import file_details
 import io
 import system
-import ./bolt { Focus, grow_bolts, numbered_bolt }
+import ./bolt { Focus, grow_batch, numbered_bolt }
 import ./casting { Weather }
 import ./channel { Channel }
 import ./frames
@@ -161,7 +161,13 @@ fn Output.save_frames(self, played: Storm) {
 }
 
 // Grows the run's bolts, and saves their pictures if there's an output.
-fn run_bolts(town: Scene, options: Options, first: Int, count: Size, output: Output?) -> Tally {
+fn tally_and_save_pictures(
+  town: Scene,
+  options: Options,
+  first: Int,
+  count: Size,
+  output: Output?,
+) -> Tally {
   // Each of the run's bolts is in the row of the object that it struck, and nothing else is listed.
   claim if succeeds { result.rows.size == town.skyline.objects.size }
   claim if succeeds {
@@ -184,7 +190,7 @@ fn run_bolts(town: Scene, options: Options, first: Int, count: Size, output: Out
     invariant first <= next <= end and strikes.rows.size == town.skyline.objects.size
     invariant strikes.rows.sum(row => row.size) == next - first
 
-    batch = grow_bolts(town, options.focus, options.seed, next, min(batch_size, end - next))
+    batch = grow_batch(town, options.focus, options.seed, next, min(batch_size, end - next))
     for offset, grown in batch {
       invariant strikes.rows.sum(row => row.size) == next + offset - first
       invariant every number in first..next + offset {
@@ -201,10 +207,11 @@ fn run_bolts(town: Scene, options: Options, first: Int, count: Size, output: Out
   strikes
 }
 
-fn make_bolts(town: Scene, options: Options, output: Output?) -> Text {
+fn run_without_storm(town: Scene, options: Options, output: Output?) -> Text {
   if output is some(folder) { folder.prepare() }
 
-  strikes = run_bolts(town, options, options.first else 1, options.bolts else 4, output)
+  strikes =
+    tally_and_save_pictures(town, options, options.first else 1, options.bolts else 4, output)
   report = strikes.report(town.skyline.objects)
   if output is some(folder) { io.save(folder.path(tally_name), report) }
   report
@@ -253,7 +260,7 @@ fn run(options: Options) {
       fail mistake_at(file.text(), mistake.line, mistake.message)
     }
   } else {
-    make_bolts(town, options, output)
+    run_without_storm(town, options, output)
   }
 
   io.with_stdout(add => add(report))
