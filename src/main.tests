@@ -1,4 +1,5 @@
 // These tests run the real main on a simulated machine.
+import file_details
 import random
 import unicode
 import server/scenarios { CommandResult, read_file, read_file_bytes, run_command, write_file }
@@ -6,6 +7,7 @@ import ./commands {
   frame_path, market_tally, market_town, run_scene, run_storm, save_storm, saved, saved_frame,
   small, village,
 }
+import ./frames
 
 // Takes the steps on a machine that has the command, and the village in a file of that name.
 pub fn with_tool(steps: fn()) {
@@ -378,14 +380,6 @@ test "a storm that's refused changes no file" with scenarios {
     expect_harmless_refusal(files, "{inputs} {small} -o out", message)
   })
 }
-
-expect [
-  "frame-00113.ppm", "frame-113.ppm", "frame-100000.ppm", "frame-99999999999999999999.ppm",
-].all(name => is_frame_past(name, 113))
-
-expect not ["frame-00112.ppm", "frame-.ppm", "frame-+200.ppm", "frame-00200.png", "00200.ppm"].any(
-  name => is_frame_past(name, 113)
-)
 
 test "a storm replaces the frames that it reaches, and leaves other pictures" with scenarios {
   set_time_limit(120s)
