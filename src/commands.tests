@@ -66,6 +66,8 @@ pub fn save_storm(cues: Str, options: Str = "") -> CommandResult {
   run_storm(village, cues, "{small} -o out {options}")
 }
 
+pub fn all_files() -> Map<Text, List<u8>> { scenarios.main_host().edit_disk(disk => disk.files) }
+
 pub fn saved(path: Str) -> List<u8> { read_file_bytes(path) else panic("{path} is missing") }
 
 pub fn frame_path(folder: Str, frame: Int) -> Text { "{folder}/frame-{frame.zero_pad(5)}.ppm" }
