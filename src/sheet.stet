@@ -1,7 +1,8 @@
 // Reads a cue sheet, and lays its cues out in time.
 import ./grid { Point }
+import ./lines { numbered_lines, split_word }
 import ./names
-import ./scene { Scene, split_word }
+import ./scene { Scene }
 import ./skyline { is_exposed }
 import ./timeline { Clash, Delay, FlashCount, LoopTime, Pace, Rate, Time, Timeline }
 
@@ -132,7 +133,7 @@ pub fn parse(
   }
 
   var sheet = Sheet { cues: [], timeline: Timeline.new(rate, leaders, loop_time) }
-  for (number, line) in scene.numbered_lines(text) {
+  for (number, line) in numbered_lines(text) {
     sheet.add(number, line, town) catch failure {
       message = match failure {
         Problem(problem) => problem.message
