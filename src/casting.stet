@@ -3,8 +3,9 @@
 import parallel
 import ./bolt { Bolt, Focus, numbered_bolt }
 import ./grid { Point }
+import ./lines { Mistake }
 import ./scene { Scene }
-import ./sheet { Cue, Mistake, is_named }
+import ./sheet { Cue, is_named }
 
 const last_searched = 200
 

@@ -1,5 +1,8 @@
-// Splits a scene or a cue sheet into lines and words.
+// Splits a scene or a cue sheet into lines and words, and says where a mistake is.
 import unicode
+
+// The line is none if what's wrong is that a line is missing.
+pub data Mistake { line: Int?, message: Text }
 
 // Turns every line end into one LF. CR LF has to come first, so that it counts once.
 fn with_plain_line_ends(text: Str) -> Text {

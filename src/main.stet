@@ -8,6 +8,7 @@ import system
 import ./bolt { Focus, grow_batch, numbered_bolt }
 import ./casting { Weather }
 import ./grid { Span }
+import ./lines { Mistake }
 import ./output { Output, WrongFolder }
 import ./picture { Stage }
 import ./scene { Scene }
@@ -53,19 +54,12 @@ Options is cli.Cli {
 
 type BadInput { message: Text }
 
-fn read_input(path: Path) -> Text {
-  io.read_text(path) catch e { fail BadInput { message: "{e}" } }
-}
-
-fn mistake_at(file: Str, line: Int?, message: Str) -> BadInput {
-  place = if line is some(number) { ":{number}" } else { "" }
-  BadInput { message: "{file}{place}: {message}" }
-}
-
-fn read_scene(options: Options) -> Scene {
-  text = read_input(options.scene.path())
-  scene.parse(text, options.grid) catch mistake {
-    fail mistake_at(options.scene.text(), mistake.line, mistake.problem.message)
+// Passes a file's text to `work`, and puts the file's name on any mistake that's found in it.
+fn with_input<T: Owned, E>(file: cli.File, work: fn(Str) -> T fails Mistake | E) -> T {
+  text = io.read_text(file.path()) catch e { fail BadInput { message: "{e}" } }
+  work(text) catch Mistake(mistake) {
+    place = if mistake.line is some(number) { ":{number}" } else { "" }
+    fail BadInput { message: "{file.text()}{place}: {mistake.message}" }
   }
 }
 
@@ -128,7 +122,7 @@ fn run_without_storm(town: Scene, options: Options, destination: Output?) -> Tex
 }
 
 // A run with --storm. Returns what to print.
-fn play_storm(town: Scene, options: Options, sheet_file: Path, destination: Output?) -> Text {
+fn play_storm(town: Scene, options: Options, sheet_text: Str, destination: Output?) -> Text {
   // No file changes until the folder has been checked, and every cue has its bolt.
   claim before io.make_folders(_) { Output.check_storm returned _ and Storm.new returned _ }
   claim before io.remove(_, _) { Output.check_storm returned _ and Storm.new returned _ }
@@ -136,8 +130,7 @@ fn play_storm(town: Scene, options: Options, sheet_file: Path, destination: Outp
   claim before io.open_to_write(_, _, _) { Output.check_storm returned _ and Storm.new returned _ }
   claim never uses files except [files.read, io.make_folders, io.remove, io.save, io.open_to_write]
 
-  text = read_input(sheet_file)
-  cues = sheet.parse(text, town, options.fps else 25, options.leaders, options.looped?.time)
+  cues = sheet.parse(sheet_text, town, options.fps else 25, options.leaders, options.looped?.time)
   if destination is some(output) { output.check_storm(cues.timeline.frame_count()) }
 
   played = Storm.new(cues, Weather { town, focus: options.focus, seed: options.seed })
@@ -150,7 +143,7 @@ fn play_storm(town: Scene, options: Options, sheet_file: Path, destination: Outp
 }
 
 fn run(options: Options) {
-  town = read_scene(options)
+  town = with_input(options.scene, text => scene.parse(text, options.grid))
   destination = options.out.map(out => Output {
     folder: out.path(),
     scene_file: options.scene.path(),
@@ -160,9 +153,7 @@ fn run(options: Options) {
   })
 
   report = if options.storm is some(file) {
-    play_storm(town, options, file.path(), destination) catch sheet.Mistake(mistake) {
-      fail mistake_at(file.text(), mistake.line, mistake.message)
-    }
+    with_input(file, text => play_storm(town, options, text, destination))
   } else {
     run_without_storm(town, options, destination)
   }

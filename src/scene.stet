@@ -1,7 +1,7 @@
 // Reads a scene file, whose measurements are in any one unit, and lays it on the grid.
 import unicode
 import ./grid { Grid, Point, Span }
-import ./lines { numbered_lines, split_word }
+import ./lines { Mistake, numbered_lines, split_word }
 import ./names
 import ./skyline { Kind, Object, Skyline }
 
@@ -29,8 +29,7 @@ pub table Problem | message: Str {
   grounded_cloud  | "the starting place has to be in the open air, above the skyline"
 }
 
-// The line is none if what's wrong is that a line is missing.
-pub data Mistake { line: Int?, problem: Problem }
+fn Problem.at(self, line: Int?) -> Mistake { Mistake { line, message: @message } }
 
 // A place in the designer's own units.
 data Place { x: F64, y: F64 }
@@ -179,14 +178,14 @@ pub fn parse(text: Str, steps: Span) -> Scene {
         draft = Draft { backdrop: parse_backdrop(line, steps) }
       }
     } catch problem {
-      fail Mistake { line: number, problem }
+      fail problem.at(number)
     }
   }
 
-  whole = draft else fail Mistake { line: none, problem: :bad_backdrop }
-  (cloud_line, start) = whole.cloud else fail Mistake { line: none, problem: :no_cloud }
+  whole = draft else fail Problem.bad_backdrop.at(none)
+  (cloud_line, start) = whole.cloud else fail Problem.no_cloud.at(none)
   town = Skyline.new(whole.backdrop.grid, whole.objects)
-  if town.is_grounded(start) { fail Mistake { line: cloud_line, problem: :grounded_cloud } }
+  if town.is_grounded(start) { fail Problem.grounded_cloud.at(cloud_line) }
   Scene { backdrop: whole.backdrop, skyline: town, start }
 }
 

@@ -31,9 +31,13 @@ test "a file from Windows is read" {
   expect parse("\u{feff}backdrop 4 4\r\ncloud\t2,3\r\n", 4).start == Point { x: 2, y: 3 }
 }
 
-fn mistake_in(text: Str, steps: Span = 10) -> Mistake? {
+pub fn mistake_in(text: Str, steps: Span = 10) -> Mistake? {
   _ = parse(text, steps) catch mistake { return mistake }
   none
+}
+
+fn mistake_at(line: Int?, problem: Problem) -> Mistake {
+  Mistake { line, message: problem.message }
 }
 
 test "a mistake in an object names its line" {
@@ -54,8 +58,7 @@ test "a mistake in an object names its line" {
     ("rod open ground: 3,3", Problem.name_taken),
     ("cloud 4,9", Problem.second_cloud),
   )
-  expect mistake_in("backdrop 10 10\ncloud 5,9\nrod Pole: 1,1\n{line}")
-    == Mistake { line: 4, problem }
+  expect mistake_in("backdrop 10 10\ncloud 5,9\nrod Pole: 1,1\n{line}") == mistake_at(4, problem)
 }
 
 test "old measurements in a comment after an object aren't taken for its own" {
@@ -105,16 +108,13 @@ test "a spire that's flush with the right edge is accepted" {
 }
 
 test "a scene needs a backdrop, and a cloud in the open air" {
-  expect parse("", 10) fails Mistake { line: none, problem: :bad_backdrop }
-  expect parse("cloud 1,1", 10) fails Mistake { line: some(1), problem: :bad_backdrop }
-  expect parse("backdrop 1e999 5", 10) fails Mistake { line: some(1), problem: :bad_backdrop }
-  expect parse("backdrop 100 1", 10) fails Mistake { line: some(1), problem: :too_narrow }
-  expect parse("backdrop 9 9", 10) fails Mistake { line: none, problem: :no_cloud }
-  expect parse("backdrop 9 9\ncloud 1 1", 10) fails Mistake { line: some(2), problem: :bad_cloud }
-  expect parse("backdrop 9 9\ncloud 4,4\nrod A: 4,5", 10) fails Mistake {
-    line: some(2),
-    problem: :grounded_cloud,
-  }
+  expect mistake_in("") == mistake_at(none, :bad_backdrop)
+  expect mistake_in("cloud 1,1") == mistake_at(1, :bad_backdrop)
+  expect mistake_in("backdrop 1e999 5") == mistake_at(1, :bad_backdrop)
+  expect mistake_in("backdrop 100 1") == mistake_at(1, :too_narrow)
+  expect mistake_in("backdrop 9 9") == mistake_at(none, :no_cloud)
+  expect mistake_in("backdrop 9 9\ncloud 1 1") == mistake_at(2, :bad_cloud)
+  expect mistake_in("backdrop 9 9\ncloud 4,4\nrod A: 4,5") == mistake_at(2, :grounded_cloud)
 }
 
 test "any numbers give a scene or a mistake" (
@@ -178,11 +178,13 @@ test "in any unit, a spire is refused just when it reaches off the backdrop" (
 
   fits = x >= half_width and x + half_width <= across and height <= y <= up
   text = "backdrop {a} {b}\nspire A: {c},{d} wide {e} tall {f}"
-  problem = mistake_in(text, grid.max_steps)?.problem
-  if problem == :too_narrow { return }  // The backdrop is refused before the spire is read.
+  mistake = mistake_in(text, grid.max_steps)
+
+  // A backdrop that's too narrow is refused before the spire is read.
+  if mistake == mistake_at(1, :too_narrow) { return }
 
   // That there's no cloud is only noticed once the spire has been accepted.
-  expect problem == if fits { Problem.no_cloud } else { Problem.off_backdrop }
+  expect mistake == if fits { mistake_at(none, :no_cloud) } else { mistake_at(2, :off_backdrop) }
 }
 
 test "another starting place is read, or refused, just as the cloud line would be" {
@@ -191,7 +193,7 @@ test "another starting place is read, or refused, just as the cloud line would b
   moved = sample.replace("cloud 200,190", "cloud {word}")
   scene = parse(sample, 40)
   start = scene.parse_start(word) catch problem {
-    expect mistake_in(moved, 40)?.problem == problem
+    expect mistake_in(moved, 40)?.message == problem.message
     return
   }
 

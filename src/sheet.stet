@@ -1,6 +1,6 @@
 // Reads a cue sheet, and lays its cues out in time.
 import ./grid { Point }
-import ./lines { numbered_lines, split_word }
+import ./lines { Mistake, numbered_lines, split_word }
 import ./names
 import ./scene { Scene }
 import ./skyline { is_exposed }
@@ -13,9 +13,6 @@ pub data Cue { line: Int, start: Point, choice: Choice }
 
 // The timeline has a timing for each cue, in the same order.
 pub data Sheet { cues: List<Cue>, timeline: Timeline }
-
-// The line is none if what's wrong is that there are no cues.
-pub data Mistake { line: Int?, message: Text }
 
 table Problem    | message: Str {
   bad_time       | "a cue begins with `at SECONDS`, from 0 to 600, with up to three decimals"

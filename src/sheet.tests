@@ -85,10 +85,8 @@ test "two names are the same just when they look it, however each is typed" (see
       if other == name or other == "open ground" {
         expect parse(cue, scene.parse(text, 8), 25, 4).cues[0].choice
           == :on(if other == name { 0 } else { 1 })
-        expect scene.parse("{text}\nrod{typed}: 6,2", 8) fails scene.Mistake {
-          line: some(4),
-          problem: :name_taken,
-        }
+        expect scene.mistake_in("{text}\nrod{typed}: 6,2", 8)
+          == Mistake { line: 4, message: scene.Problem.name_taken.message }
       } else {
         expect parse(cue, scene.parse(text, 8), 25, 4) fails Mistake { line: some(1), .. }
         expect scene.parse("{text}\nrod{typed}: 6,2", 8) succeeds
