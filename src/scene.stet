@@ -1,5 +1,4 @@
 // Reads a scene file, whose measurements are in any one unit, and lays it on the grid.
-import unicode
 import ./grid { Grid, Point, Span }
 import ./lines { Mistake, numbered_lines, split_word }
 import ./names
@@ -17,10 +16,6 @@ pub table Problem | message: Str {
   bad_spire       | "expected `spire NAME: X,Y wide WIDTH tall HEIGHT`, with sizes above 0"
   bad_rod         | "expected `rod NAME: X,Y`"
   bad_point       | "expected a point such as 120,45.5, with no space in it"
-  extra_text      | "a line holds just one object, and a comment needs a line of its own"
-  stray_hash      | "a # in a name needs a digit straight after it, and a comment needs its own line"
-  unseen_name     | "a name needs something visible in it"
-  control_in_name | "a name can't have a control character in it, such as an escape"
   off_backdrop    | "this reaches beyond the edge of the backdrop"
   overhang        | "a roof's points have to run from left to right"
   name_taken      | "another object has this name"
@@ -102,30 +97,10 @@ fn parse_rod(words: [Str]) -> List<Place> {
   [parse_place(tip)]
 }
 
-// Says whether the text starts as a point does, with a number and a comma that no space follows.
-fn begins_with_point(text: Str) -> Bool {
-  (x, some(y)) = (text.words().first() else "").cut(',') else return false
-  x.to_float() is not none and not y.is_empty()
-}
-
-fn begins_with_digit(text: Str) -> Bool {
-  text.char_list().first() is some(first) and unicode.is_digit(first)
-}
-
-fn parse_name(typed: Str) -> Text {
-  key = names.key(typed)
-  if key.is_empty() { fail Problem.unseen_name }
-  if names.has_control(typed) { fail Problem.control_in_name }
-  if not key.split('#').list()[1..].all(begins_with_digit) { fail Problem.stray_hash }
-  names.spelling(typed)
-}
-
 fn parse_object(keyword: Str, rest: Str, backdrop: Backdrop) -> Object {
   (label, measurements) = rest.cut_last(':')
   name = label.trim()
-
-  // A name may have colons, but not one that a point follows, or it would swallow measurements.
-  if name.split(':').list()[1..].any(part => begins_with_point(part)) { fail Problem.extra_text }
+  names.check_colons(name)
 
   // Without a name there are no words, so that the message shows the whole form of the line.
   words: List<Str> = if measurements is some(text) and not name.is_empty() {
@@ -142,7 +117,7 @@ fn parse_object(keyword: Str, rest: Str, backdrop: Backdrop) -> Object {
   }
 
   outline = places.map(place => backdrop.nearest_point(place))
-  Object { name: parse_name(name), kind, outline }
+  Object { name: names.parse(name), kind, outline }
 }
 
 // What has been read so far.
@@ -177,8 +152,13 @@ pub fn parse(text: Str, steps: Span) -> Scene {
       } else {
         draft = Draft { backdrop: parse_backdrop(line, steps) }
       }
-    } catch problem {
-      fail problem.at(number)
+    } catch failure {
+      message = match failure {
+        Problem(problem) => problem.message
+        names.Problem(problem) => problem.message
+      }
+
+      fail Mistake { line: number, message }
     }
   }
 
