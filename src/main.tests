@@ -1,10 +1,8 @@
-// These tests run the real main on a simulated machine.
+// Runs the real main on a simulated machine, to test its options, its messages and a run without
+// --storm. Other tests that run it are in storm.tests, loops.tests, output.tests and names.tests.
 import random
-import unicode
 import server/scenarios { CommandResult, read_file, read_file_bytes, run_command, write_file }
-import ./commands {
-  all_files, market_tally, market_town, run_scene, run_storm, saved, small, village,
-}
+import ./commands { all_files, market_tally, market_town, run_scene, saved, small, village }
 import ./frames
 
 // Takes the steps on a machine that has the command, and the village in a file of that name.
@@ -113,36 +111,6 @@ test "a mistake that's at no line names just the file" with scenarios {
   })
 }
 
-test "a name runs to its line's last colon, even through a comment that begins with a digit"
-    with scenarios {
-  town = """
-    backdrop 16 8
-    cloud 2,3
-    spire St Anne's: east: 12,6 wide 2 tall 3
-    rod Pole 8,5 #2 was: 2,2
-    """
-  with_tool(() => {
-    expect run_scene(town, "--grid 16 -n 2") == CommandResult {
-      stdout: """
-        object           kind    strikes  bolts
-        St Anne's: east  spire         0
-        Pole 8,5 #2 was  rod           2  1 2
-        open ground      ground        0
-
-        """,
-    }
-  })
-}
-
-test "a mistyped object doesn't take its measurements from a comment" with scenarios {
-  line = each("rod Pole 8,5 # old: 2,2", "rod Pole: 8, 5 # old: 2,2")
-  with_tool(() => {
-    town = "backdrop 16 9\ncloud 8,8\nrod Pole #2: 12,5\n{line}\n"
-    result = run_scene(town, "--grid 40")
-    expect result.exit_code == 2 and result.stdout == "" and result.stderr.contains("town:4:")
-  })
-}
-
 test "the folder gets each flash and the tally, and a bolt can be made again alone" with scenarios {
   with_tool(() => {
     result = run_command("village {small} -n 2 -o all")
@@ -226,79 +194,6 @@ test "each option that shapes a bolt reaches its growth, and the others don't" w
     ] {
       expect saved("out/bolt-003-{name}.ppm") == stage.paint(channel, frame)
     }
-  })
-}
-
-test "`on` finds a name that looks right, and the cue's line spells it as the tally does"
-    with scenarios {
-  set_time_limit(120s)
-  town = """
-    backdrop 160 90
-    cloud 80,85
-    roof café: 5,10 25,20 45,10
-    spire Hôtel\u{a0}: 56,37 wide 8 tall 16
-    roof Town hall\u{200e}: 95,16 108,26 121,16
-    rod Pole\t #2: 108,38
-    roof Mill: 135,13 160,13
-    rod Café: 150,34
-    """
-  cues = "at 1 on Town hall\nat 3 on Hôtel\nat 5 on Pole #2\nat 7 from 140,85 on Cafe\u{301}\n"
-  with_tool(() => {
-    expect run_storm(town, cues, "--grid 40") == CommandResult {
-      stdout: """
-        bolt 5 on Town hall: frames 21-29, flashes 25, thunder 38
-        bolt 3 on Hôtel: frames 71-79, flashes 75, thunder 88
-        bolt 1 on Pole #2: frames 121-129, flashes 125, thunder 138
-        bolt 4 on Café: frames 171-179, flashes 175, thunder 188
-        263 frames at 25 a second
-
-        object       kind    strikes  bolts
-        café         roof          0
-        Hôtel        spire         1  3
-        Town hall    roof          1  5
-        Pole #2      rod           1  1
-        Mill         roof          0
-        Café         rod           1  4
-        open ground  ground        0
-
-        """,
-    }
-  })
-}
-
-test "any character in a name is refused, or printed in a way that `on` accepts" {
-  set_time_limit(120s)
-  for code in 0..=0x10ffff {
-    char = Char.of(u32(code)) else continue
-    is_unseen = char.is_space() or unicode.is_default_ignorable(char)
-    is_odd = code < 0x400 or is_unseen or char.is_unsafe_to_print()
-    if not is_odd or char is '#' | '\n' | '\r' | '\u{85}' | '\u{2028}' | '\u{2029}' { continue }
-
-    is_control = code is 0..=0x1f | 0x7f..=0x9f and not char.is_space()
-    expect_printable("{char}a{char}b {char} c{char}", not is_control)
-    expect_printable("{char} {char}", not is_control and not is_unseen)
-  }
-}
-
-// A cue's line prints an object's name as it is, and the tally prints it through a table.
-fn expect_printable(typed: Str, is_good: Bool) {
-  town = scene.parse("backdrop 2 2\ncloud 1,2\nrod {typed}: 1,1", 2) catch mistake {
-    expect not is_good and mistake.line == 3
-    return
-  }
-
-  objects = town.skyline.objects
-  spelling = objects[0].name
-  expect is_good and spelling == unicode.words(spelling).join(" ")
-  expect Tally.new(2).report(objects).lines()[1].cut_text("  ").0 == spelling
-  expect sheet.parse("at 1 on {spelling}", town, 25, 4).cues[0].choice == :on(0)
-}
-
-test "a scene can't have two Cafés that differ in how the accent is encoded" with scenarios {
-  with_tool(() => {
-    town = "backdrop 16 9\ncloud 8,8\nroof Cafe\u{301}: 0,2 8,3\nroof Café: 8,2 16,3\n"
-    expect run_scene(town, "--grid 40")
-      == CommandResult { exit_code: 2, stderr: "lightning: town:4: another object has this name\n" }
   })
 }
 

@@ -96,12 +96,6 @@ test "an object with a comment after it is refused, whatever slip was made in ty
   }
 }
 
-test "a name is good just when each # in it has a digit straight after it" {
-  name = List.filled_by(4, _ => Text(each("#", "2", "a", " "))).join("")
-  is_good = not name.is_blank() and name.count("#") == name.count("#2")
-  expect (mistake_in("backdrop 10 10\ncloud 5,9\nrod {name}: 1,1") is none) == is_good
-}
-
 test "a spire that's flush with the right edge is accepted" {
   scene = parse("backdrop 12.1 9\ncloud 5,8\nspire A: 11.8,5 wide 0.6 tall 2", 121)
   expect scene.skyline.objects[0].corners() == [(115, 30), (118, 50), (121, 30)]

@@ -1,5 +1,3 @@
-import random
-import unicode
 import ./timeline { Timing }
 
 fn village() -> Scene {
@@ -27,72 +25,6 @@ test "the optional parts come in any order" {
 test "a name is the rest of its line, whatever words it has" {
   expect read_sheet("at 1 on  bolt  on #2 \nat 2 on open ground").cues.map(cue => cue.choice)
     == [:on(1), :on(2)]
-}
-
-const spaces: List<Text> = [
-  " ",
-  "  ",
-  "\t",
-  "\u{b}",
-  "\u{a0}",
-  "\u{202f}",
-  "\u{3000}",
-  " \u{200b} ",
-]
-
-const marks: List<Text> = [
-  "",
-  "",
-  "",
-  "\u{200e}",
-  "\u{200f}",
-  "\u{61c}",
-  "\u{202b}",
-  "\u{2069}",
-  "\u{200b}",
-  "\u{200d}",
-  "\u{ad}",
-  "\u{34f}",
-  "\u{fe0f}",
-  "\u{feff}",
-]
-
-// Anyone can tell these apart.
-const distinct_names: List<Text> = [
-  "open ground", "Open ground", "openground", "Café #2", "Cafe #2", "Cafè #2", "Việt", "בית 12",
-]
-
-// Types a name in one of the many ways that look alike, with white space before it.
-fn retyped(name: Str, edit rng: random.Rng) -> Text {
-  var typed = copy spaces[rng.below(spaces.size)]
-  for char in "{name}{" ".repeat(rng.below(2))}".chars {
-    ways = if char == ' ' { spaces } else { ["{char}", unicode.nfd("{char}")] }
-    for part in ways[rng.below(ways.size)].chars {
-      typed.add("{marks[rng.below(marks.size)]}{part}")
-    }
-  }
-
-  typed + marks[rng.below(marks.size)]
-}
-
-test "two names are the same just when they look it, however each is typed" (seed: Int) {
-  var rng = random.new(seed)
-  for name in distinct_names[1..] {
-    text = "backdrop 8 8\ncloud 4,8\nrod{retyped(name, edit rng)}: 2,2"
-    for other in distinct_names {
-      typed = retyped(other, edit rng)
-      cue = "at 1 on{typed}"
-      if other == name or other == "open ground" {
-        expect parse(cue, scene.parse(text, 8), 25, 4).cues[0].choice
-          == :on(if other == name { 0 } else { 1 })
-        expect scene.mistake_in("{text}\nrod{typed}: 6,2", 8)
-          == Mistake { line: 4, message: scene.Problem.name_taken.message }
-      } else {
-        expect parse(cue, scene.parse(text, 8), 25, 4) fails Mistake { line: some(1), .. }
-        expect scene.parse("{text}\nrod{typed}: 6,2", 8) succeeds
-      }
-    }
-  }
 }
 
 expect ["0", "600.000", "007", ".5", "2.", "1.2", "1.02"].map(word => parse_time(word) else -1)
