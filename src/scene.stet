@@ -97,27 +97,30 @@ fn parse_rod(words: [Str]) -> List<Place> {
   [parse_place(tip)]
 }
 
-fn parse_object(keyword: Str, rest: Str, backdrop: Backdrop) -> Object {
-  (label, measurements) = rest.cut_last(':')
+// The words that begin an object's line, each with the problem that shows the line's whole form.
+table Keyword | kind: Kind | malformed: Problem {
+  roof        | :roof      | :bad_roof
+  spire       | :spire     | :bad_spire
+  rod         | :rod       | :bad_rod
+}
+
+fn parse_object(first_word: Str, rest: Str, backdrop: Backdrop) -> Object {
+  (label, after_colon) = rest.cut_last(':')
   name = label.trim()
   names.check_colons(name)
+  keyword = Keyword.from_name(first_word) else fail Problem.unknown_word
+  measurements = after_colon else fail keyword.malformed
+  if name.is_empty() { fail keyword.malformed }
 
-  // Without a name there are no words, so that the message shows the whole form of the line.
-  words: List<Str> = if measurements is some(text) and not name.is_empty() {
-    text.words().list()
-  } else {
-    []
-  }
-
-  (kind, places) = match keyword {
-    "roof" => (Kind.roof, parse_roof(words))
-    "spire" => (Kind.spire, parse_spire(words))
-    "rod" => (Kind.rod, parse_rod(words))
-    else => fail Problem.unknown_word
+  words = measurements.words().list()
+  places = match keyword {
+    :roof => parse_roof(words)
+    :spire => parse_spire(words)
+    :rod => parse_rod(words)
   }
 
   outline = places.map(place => backdrop.nearest_point(place))
-  Object { name: names.parse(name), kind, outline }
+  Object { name: names.parse(name), kind: keyword.kind, outline }
 }
 
 // What has been read so far.
