@@ -1,4 +1,6 @@
-// Lays a storm's cues out in frames, and keeps its flashes safe to watch.
+// Lays a storm's cues out in frames, and keeps its flashes safe to watch. `is_safe_to_watch` says
+// exactly what that means.
+part proofs/timeline
 
 // Frames in a second.
 pub type Rate = Int where it is 24 | 25 | 30 | 50 | 60, "has to be 24, 25, 30, 50 or 60"
@@ -80,6 +82,33 @@ pub type Timeline {
   claim if @loop_frames is some(length) {
     every tail in 1..@rate { flashes_across_join(@shots, length, @rate, tail) <= 3 }
   }
+
+// This is the promise to the audience, which the claims above are there to keep. Of any four
+// flashes that are shown, the last is a second or more after the first, however often a loop has
+// repeated by then.
+pub proof fn is_safe_to_watch(timeline: Timeline, a: Size, b: Size, c: Size, d: Size) {
+  require a < b < c < d
+  require timeline.shot(a) is :flash(_, _, 0) and timeline.shot(b) is :flash(_, _, 0)
+  require timeline.shot(c) is :flash(_, _, 0) and timeline.shot(d) is :flash(_, _, 0)
+  claim d - a >= timeline.rate
+
+  // Otherwise, one of the seconds that the timeline's claims limit would count all four.
+  if d - a < timeline.rate {
+    shots = timeline.shots
+    first = timeline.frame_at(a)
+    second = timeline.frame_at(b)
+    third = timeline.frame_at(c)
+    fourth = timeline.frame_at(d)
+    moves_on(timeline, a, b)
+    moves_on(timeline, a, c)
+    moves_on(timeline, a, d)
+    if first < fourth {
+      counts_four(shots, max(fourth + 1 - timeline.rate, 0), first, second, third, fourth)
+    } else if timeline.loop_frames is some(length) {
+      counts_four_across_join(shots, length, timeline.rate, first, second, third, fourth)
+    }
+  }
+}
 
 pub fn Timeline.new(rate: Rate, leaders: u16, loop_time: LoopTime? = none) -> Timeline {
   claim (result.loop_frames is none) == (loop_time is none)
@@ -194,98 +223,4 @@ pub fn Timeline.frame_at(self, played: Size) -> Size {
 pub fn Timeline.shot(self, played: Size) -> Shot {
   frame = @frame_at(played)
   if frame < @shots.size { @shots[frame] } else { :quiet }
-}
-
-// Of any four flashes that are shown, the last is a second or more after the first, however often a
-// loop has repeated by then.
-pub proof fn is_safe_to_watch(timeline: Timeline, a: Size, b: Size, c: Size, d: Size) {
-  require a < b < c < d
-  require timeline.shot(a) is :flash(_, _, 0) and timeline.shot(b) is :flash(_, _, 0)
-  require timeline.shot(c) is :flash(_, _, 0) and timeline.shot(d) is :flash(_, _, 0)
-  claim d - a >= timeline.rate
-
-  // Otherwise, one of the seconds that the timeline's claims limit would count all four.
-  if d - a < timeline.rate {
-    shots = timeline.shots
-    first = timeline.frame_at(a)
-    second = timeline.frame_at(b)
-    third = timeline.frame_at(c)
-    fourth = timeline.frame_at(d)
-    moves_on(timeline, a, b)
-    moves_on(timeline, a, c)
-    moves_on(timeline, a, d)
-    if first < fourth {
-      counts_four(shots, max(fourth + 1 - timeline.rate, 0), first, second, third, fourth)
-    } else if timeline.loop_frames is some(length) {
-      counts_four_across_join(shots, length, timeline.rate, first, second, third, fourth)
-    }
-  }
-}
-
-// Within a second, a loop passes its join once at most.
-proof fn moves_on(timeline: Timeline, from: Size, to: Size) {
-  require 0 <= to - from < timeline.rate
-  claim timeline.frame_at(to) == timeline.frame_at(from) + to - from
-    or timeline.loop_frames is some(length)
-      and timeline.frame_at(to) == timeline.frame_at(from) + to - from - length
-}
-
-spec fn has_flash_at(shots: [Shot], frame: Int) -> Bool {
-  0 <= frame < shots.size and shots[frame].is_flash()
-}
-
-proof fn counts_four(shots: [Shot], from: Int, a: Int, b: Int, c: Int, d: Int) {
-  require 0 <= from <= a < b < c < d
-  require has_flash_at(shots, a), has_flash_at(shots, b)
-  require has_flash_at(shots, c), has_flash_at(shots, d)
-  claim shots[from..d + 1].count(shot => shot.is_flash()) >= 4
-
-  // Each of these steps counts one.
-  counts_flash(shots, from, a, b)
-  counts_flash(shots, from, b, c)
-  counts_flash(shots, from, c, d)
-  counts_flash(shots, from, d, d + 1)
-}
-
-// The second begins with the flash in frame `a`, and the join comes before `b`, `c` or `d`.
-proof fn counts_four_across_join(
-  shots: [Shot],
-  length: Size,
-  rate: Rate,
-  a: Size,
-  b: Size,
-  c: Size,
-  d: Size,
-) {
-  require shots.size <= length, rate <= length, d + length - a < rate
-  require a < b < c or (a < b and c < d) or b < c < d
-  require has_flash_at(shots, a), has_flash_at(shots, b)
-  require has_flash_at(shots, c), has_flash_at(shots, d)
-  claim flashes_across_join(shots, length, rate, length - a) >= 4
-
-  // Each step counts one flash, in the loop's ending (from `a`) or in its beginning (from 0).
-  end = min(rate - (length - a), shots.size)
-  counts_flash(shots, 0, d, end)
-  if a < b < c {
-    counts_flash(shots, a, a, b)
-    counts_flash(shots, a, b, c)
-    counts_flash(shots, a, c, shots.size)
-  } else if a < b and c < d {
-    counts_flash(shots, a, a, b)
-    counts_flash(shots, a, b, shots.size)
-    counts_flash(shots, 0, c, d)
-  } else {
-    counts_flash(shots, a, a, shots.size)
-    counts_flash(shots, 0, b, c)
-    counts_flash(shots, 0, c, d)
-  }
-}
-
-proof fn counts_flash(shots: [Shot], from: Int, at: Int, end: Int) {
-  require 0 <= from <= at < end <= shots.size and shots[at].is_flash()
-  claim shots[from..end].count(shot => shot.is_flash())
-    > shots[from..at].count(shot => shot.is_flash())
-  decreases end
-
-  if end > at + 1 { counts_flash(shots, from, at, end - 1) }
 }
