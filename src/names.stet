@@ -39,7 +39,7 @@ fn begins_with_point(text: Str) -> Bool {
 
 // Returns the name as it's printed, with one plain space between its words. Invisible marks within
 // a word stay, since some shape Persian letters or emoji, except those that change the direction.
-pub fn spelling(name: Str) -> Text {
+fn spelling(name: Str) -> Text {
   var printed = ""
   for char in name.chars {
     if char.is_unsafe_to_print() and is_default_ignorable(char) { continue }

@@ -14,6 +14,41 @@ test "a name is good just when each # in it has a digit straight after it" {
   expect (mistake_in("backdrop 10 10\ncloud 5,9\nrod {name}: 1,1") is none) == is_good
 }
 
+test "old measurements in a comment after an object aren't taken for its own" {
+  expect mistake_in("backdrop 10 10\ncloud 5,9\nroof Inn: 0,5 9,5  # before: 0,2 9,2")?.line == 3
+}
+
+const whole_lines = [
+  "roof A: 1,1 2.5,2",
+  "roof St B: east:3,1 4,2",
+  "rod Pole #2: +5,.5",
+  "spire Shop: 12, High St: 5,5 wide 2 tall 1",
+]
+
+test "a line that goes on past a whole object is refused, whatever follows" {
+  line = whole_lines[each(0..whole_lines.size)]
+  other = whole_lines[each(0..whole_lines.size)]
+  town = "backdrop 10 10\ncloud 5,9\n{line}"
+  expect mistake_in(town) is none
+
+  between = each(" ", "\t", "\u{c}", "; ", "#", " # ", " // ")
+  rest = each(other, "was:{other.cut_last(':').1 else ""}", "a note", "a note:")
+  expect mistake_in("{town}{between}{rest}")?.line == 3
+}
+
+test "an object with a comment after it is refused, whatever slip was made in typing it" {
+  line = whole_lines[each(0..whole_lines.size)]
+  comment = "{each(" # old", "#old", " #", " ## 2", " #2 # old")}:{line.cut_last(':').1 else ""}"
+  for at in 0..line.size {
+    for typed in ["", " ", ",", ":", ";", "x"] {
+      for rest in [line[at..], line[at + 1..]] {
+        mistyped = "{line[..at]}{typed}{rest}{comment}"
+        expect mistake_in("backdrop 10 10\ncloud 5,9\n{mistyped}")?.line == 3
+      }
+    }
+  }
+}
+
 test "a mistyped object doesn't take its measurements from a comment" with scenarios {
   line = each("rod Pole 8,5 # old: 2,2", "rod Pole: 8, 5 # old: 2,2")
   with_tool(() => {
@@ -128,7 +163,7 @@ test "two names are the same just when they look it, however each is typed" (see
       if other == name or other == "open ground" {
         expect sheet.parse(cue, scene.parse(text, 8), 25, 4).cues[0].choice
           == :on(if other == name { 0 } else { 1 })
-        expect scene.mistake_in("{text}\nrod{typed}: 6,2", 8)
+        expect mistake_in("{text}\nrod{typed}: 6,2", 8)
           == Mistake { line: 4, message: scene.Problem.name_taken.message }
       } else {
         expect sheet.parse(cue, scene.parse(text, 8), 25, 4) fails Mistake { line: some(1), .. }

@@ -61,41 +61,6 @@ test "a mistake in an object names its line" {
   expect mistake_in("backdrop 10 10\ncloud 5,9\nrod Pole: 1,1\n{line}") == mistake_at(4, problem)
 }
 
-test "old measurements in a comment after an object aren't taken for its own" {
-  expect mistake_in("backdrop 10 10\ncloud 5,9\nroof Inn: 0,5 9,5  # before: 0,2 9,2")?.line == 3
-}
-
-const whole_lines = [
-  "roof A: 1,1 2.5,2",
-  "roof St B: east:3,1 4,2",
-  "rod Pole #2: +5,.5",
-  "spire Shop: 12, High St: 5,5 wide 2 tall 1",
-]
-
-test "a line that goes on past a whole object is refused, whatever follows" {
-  line = whole_lines[each(0..whole_lines.size)]
-  other = whole_lines[each(0..whole_lines.size)]
-  scene = "backdrop 10 10\ncloud 5,9\n{line}"
-  expect mistake_in(scene) is none
-
-  between = each(" ", "\t", "\u{c}", "; ", "#", " # ", " // ")
-  rest = each(other, "was:{other.cut_last(':').1 else ""}", "a note", "a note:")
-  expect mistake_in("{scene}{between}{rest}")?.line == 3
-}
-
-test "an object with a comment after it is refused, whatever slip was made in typing it" {
-  line = whole_lines[each(0..whole_lines.size)]
-  comment = "{each(" # old", "#old", " #", " ## 2", " #2 # old")}:{line.cut_last(':').1 else ""}"
-  for at in 0..line.size {
-    for typed in ["", " ", ",", ":", ";", "x"] {
-      for rest in [line[at..], line[at + 1..]] {
-        mistyped = "{line[..at]}{typed}{rest}{comment}"
-        expect mistake_in("backdrop 10 10\ncloud 5,9\n{mistyped}")?.line == 3
-      }
-    }
-  }
-}
-
 test "a spire that's flush with the right edge is accepted" {
   scene = parse("backdrop 12.1 9\ncloud 5,8\nspire A: 11.8,5 wide 0.6 tall 2", 121)
   expect scene.skyline.objects[0].corners() == [(115, 30), (118, 50), (121, 30)]
