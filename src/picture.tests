@@ -8,21 +8,41 @@ fn village() -> Scene {
   scene.parse("backdrop 24 18\ncloud 12,17\nroof Barn: 2,4 9,4\nrod Pole: 20,5", 24)
 }
 
-fn grow(seed: Int) -> Channel {
+fn grow(seed: Int, start: Point? = none) -> Channel {
+  town = village()
   var rng = random.new(seed)
-  bolt.grow(village(), 1.5, edit rng).channel
+  bolt.grow(Scene { ..town, start: start else town.start }, 1.5, edit rng).channel
 }
 
-fn Stage.paint_flash(self, channel: Channel) -> List<u8> { @paint(channel, frames.flash(channel)) }
+// A pixel's light is the sum of its three values.
+data Picture { view: View, lights: List<Int> }
 
-// Reads a pixel back from the file, and returns the sum of its three values.
-fn light_at(file: [u8], view: View, place: Vec2) -> Int {
-  header = "P6\n{view.width} {view.height}\n255\n"
-  expect file.starts_with(header) and file.size == header.size + 3 * view.width * view.height
-  x = place.x.to_int_clamped(0, view.width - 1)
-  y = place.y.to_int_clamped(0, view.height - 1)
-  at = header.size + 3 * (y * view.width + x)
-  file[at..at + 3].sum(value => Int(value))
+// Paints a frame, and decodes its PPM file.
+fn Stage.picture(self, channel: Channel, frame: Frame) -> Picture {
+  file = @paint(channel, frame)
+  header = "P6\n{@view.width} {@view.height}\n255\n"
+  expect file.starts_with(header) and file.size == header.size + 3 * @view.width * @view.height
+  lights = file[header.size..].chunks(3).map(pixel => Int(pixel[0]) + pixel[1] + pixel[2])
+  Picture { view: @view, lights }
+}
+
+fn Stage.flash_picture(self, channel: Channel) -> Picture {
+  @picture(channel, frames.flash(channel))
+}
+
+fn Picture.light_at(self, place: Vec2) -> Int {
+  x = place.x.to_int_clamped(0, @view.width - 1)
+  y = place.y.to_int_clamped(0, @view.height - 1)
+  @lights[y * @view.width + x]
+}
+
+fn Picture.pixels_with(self, least_light: Int) -> Set<(Int, Int)> {
+  var found = Set<(Int, Int)>()
+  for at, light in @lights {
+    if light >= least_light { found.add((at % @view.width, at / @view.width)) }
+  }
+
+  found
 }
 
 // Returns where each of the first links ends, for the main channel and for the side branches.
@@ -44,29 +64,29 @@ fn drawn_places(channel: Channel, links: Size, view: View) -> (List<Vec2>, List<
 test "in the flash, every side branch shows, and is dimmer than all of the main channel" {
   channel = grow(each(1..4))
   stage = Stage.new(village(), 144, each(false, true))
-  (view, file) = (stage.view, stage.paint_flash(channel))
+  (view, picture) = (stage.view, stage.flash_picture(channel))
   (main, side) = drawn_places(channel, channel.tip(), view)
-  expect main.all(place => light_at(file, view, place) == 765)
-  expect not side.is_empty() and side.all(place => 0 < light_at(file, view, place) < 765)
+  expect main.all(place => picture.light_at(place) == 765)
+  expect not side.is_empty() and side.all(place => 0 < picture.light_at(place) < 765)
 }
 
 test "in a leading frame, the main channel is faint, and nothing is brighter" {
   channel = grow(each(1..4))
   stage = Stage.new(village(), each(20, 144), false)
   frame = frames.leader(channel, each(1, 3), 3, stage.view)
-  (view, file) = (stage.view, stage.paint(channel, frame))
+  (view, picture) = (stage.view, stage.picture(channel, frame))
   (main, _) = drawn_places(channel, frame.links, view)
-  dimmest = main.map(place => light_at(file, view, place)).min() else panic("it has begun")
+  dimmest = main.map(place => picture.light_at(place)).min() else panic("it has begun")
   expect dimmest < 500
   for y in 0..view.height {
-    for x in 0..view.width { expect light_at(file, view, pixel_center(x, y)) <= dimmest }
+    for x in 0..view.width { expect picture.light_at(pixel_center(x, y)) <= dimmest }
   }
 }
 
 test "a picture of only the bolt is black away from it" {
   is_bolt_only = each(false, true)
   stage = Stage.new(village(), 144, is_bolt_only)
-  corner = light_at(stage.paint_flash(grow(1)), stage.view, Vec2.zero())
+  corner = stage.flash_picture(grow(1)).light_at(Vec2.zero())
   expect (corner == 0) == is_bolt_only
 }
 
@@ -74,7 +94,8 @@ test "any size of picture can be painted" (size: u8, focus: bolt.Focus, is_tall:
   town = scene.parse(if is_tall { "backdrop 2 9\ncloud 0,9" } else { "backdrop 9 2\ncloud 9,2" }, 9)
   var rng = random.new(size)
   stage = Stage.new(town, size % 40 + 1, false)
-  _ = light_at(stage.paint_flash(bolt.grow(town, focus, edit rng).channel), stage.view, Vec2.zero())
+  channel = bolt.grow(town, focus, edit rng).channel
+  _ = stage.flash_picture(channel).light_at(Vec2.zero())
 }
 
 // Says whether the two ends of `other` are on opposite sides of the line through `stroke`.
@@ -92,18 +113,6 @@ test "lines that are drawn off the grid still never cross" {
   for index, line in lines {
     expect not lines[..index].any(other => separates(line, other) and separates(other, line))
   }
-}
-
-// Reads back where the pixels with at least this much light are.
-fn pixels_with(least_light: Int, file: [u8], view: View) -> Set<(Int, Int)> {
-  values = file.last_items(3 * view.width * view.height)
-  var found = Set<(Int, Int)>()
-  for at in 0..view.width * view.height {
-    light = Int(values[3 * at]) + values[3 * at + 1] + values[3 * at + 2]
-    if light >= least_light { found.add((at % view.width, at / view.width)) }
-  }
-
-  found
 }
 
 // Pixels that share a side or a corner are in the same piece.
@@ -140,14 +149,14 @@ fn without_glow(frame: Frame) -> Frame {
 
 fn Stage.expect_one_piece(self, channel: Channel, frame: Frame) {
   peak = frame.exposure.peak.sum(value => Int(value))
-  main = pixels_with(peak, @paint(channel, frame), @view)
+  main = @picture(channel, frame).pixels_with(peak)
   expect count_pieces(main) == min(frame.links, 1)
   if frame.links == 0 { return }
   expect reaches(main, channel.nodes[0].at, @view)
   expect reaches(main, channel.nodes[frame.links].at, @view)
 
   // The glow would cover a gap in a side branch, so it's turned off.
-  lit = pixels_with(1, @paint(channel, without_glow(frame)), @view)
+  lit = @picture(channel, without_glow(frame)).pixels_with(1)
   expect count_pieces(lit) == 1
   expect channel.nodes[..frame.links + 1].all(node => reaches(lit, node.at, @view))
 }
@@ -193,8 +202,8 @@ test "the contact is dark in the last leading frame, and white in the flash" {
   stage = Stage.new(village(), 144, true)
   contact = stage.view.place(channel.nodes[channel.tip()].at)
   bare = without_glow(frames.leader(channel, count, count, stage.view))
-  expect light_at(stage.paint(channel, bare), stage.view, contact) == 0
-  expect light_at(stage.paint_flash(channel), stage.view, contact) == 765
+  expect stage.picture(channel, bare).light_at(contact) == 0
+  expect stage.flash_picture(channel).light_at(contact) == 765
 }
 
 // A line has a thickness, so it can cover the contact from a step or more away.
@@ -211,23 +220,19 @@ test "no line of a leading frame lights a pixel that the contact touches" (
   stage = Stage.new(town, size, true)
   frame = without_glow(frames.leader(channel, max(count, 1), max(count, 1), stage.view))
   contact = stage.view.place(channel.nodes[channel.tip()].at)
-  for (x, y) in pixels_with(1, stage.paint(channel, frame), stage.view) {
+  for (x, y) in stage.picture(channel, frame).pixels_with(1) {
     offset = pixel_center(x, y) - contact
     expect offset.x.abs() > 0.5 or offset.y.abs() > 0.5
   }
-}
-
-fn grow_from(start: Point) -> Channel {
-  var rng = random.new(1)
-  bolt.grow(Scene { ..village(), start }, 1.5, edit rng).channel
 }
 
 test "the quiet scene is the same for every bolt, and pure black with only the bolt" {
   is_bolt_only = each(false, true)
   stage = Stage.new(village(), 144, is_bolt_only)
   file = stage.paint(grow(1), frames.quiet)
-  expect stage.paint(grow_from(Point { x: 3, y: 10 }), frames.quiet) == file
-  expect pixels_with(1, file, stage.view).size == if is_bolt_only { 0 } else { 144 * 108 }
+  expect stage.paint(grow(1, start: Point { x: 3, y: 10 }), frames.quiet) == file
+  expect stage.picture(grow(1), frames.quiet).pixels_with(1).size
+    == if is_bolt_only { 0 } else { 144 * 108 }
 }
 
 test "the clouds light up where the bolt starts" {
@@ -237,9 +242,8 @@ test "the clouds light up where the bolt starts" {
   // This is the flash without its lines.
   frame = Frame { ..frames.flash(grow(1)), links: 0 }
   for (lit, dark) in [(usual, moved), (moved, usual)] {
-    file = stage.paint(grow_from(lit), frame)
-    expect light_at(file, view, view.place(lit)) > 600
-      and light_at(file, view, view.place(dark)) < 250
+    picture = stage.picture(grow(1, start: lit), frame)
+    expect picture.light_at(view.place(lit)) > 600 and picture.light_at(view.place(dark)) < 250
   }
 }
 
@@ -249,7 +253,7 @@ test "a fade begins with the flash, and only dims, but never below the quiet sce
   stage = Stage.new(village(), each(3, 96), each(false, true))
   quiet = stage.paint(channel, frames.quiet)
   var before = stage.paint(channel, frames.fading(channel, is_first, 0, length))
-  if is_first { expect before == stage.paint_flash(channel) }
+  if is_first { expect before == stage.paint(channel, frames.flash(channel)) }
   for age in 1..length {
     file = stage.paint(channel, frames.fading(channel, is_first, age, length))
     expect file != before and every at in 0..file.size { quiet[at] <= file[at] <= before[at] }
@@ -275,10 +279,10 @@ test "in a fading frame, the bolt is in one piece, and nothing outshines the mai
   Stage.new(village(), size, true).expect_one_piece(channel, frame)
 
   stage = Stage.new(village(), size, false)
-  (view, file) = (stage.view, stage.paint(channel, frame))
+  (view, picture) = (stage.view, stage.picture(channel, frame))
   (main, _) = drawn_places(channel, frame.links, view)
-  dimmest = main.map(place => light_at(file, view, place)).min() else panic("it has a link")
-  expect pixels_with(dimmest + 1, file, view).is_empty()
+  dimmest = main.map(place => picture.light_at(place)).min() else panic("it has a link")
+  expect picture.pixels_with(dimmest + 1).is_empty()
 }
 
 // Rebuilds a bolt as if it had grown no side branches.
