@@ -1,17 +1,18 @@
-fn village(cloud: Str) -> Scene {
+// It's small enough to grow all 200 bolts many times over.
+fn tiny_yard(cloud: Str) -> Scene {
   scene.parse("backdrop 8 6\ncloud {cloud}\nroof Barn: 0,2 2,2\nrod Pole: 6,2", 8)
 }
 
 // Gives each of the endings a cue of its own.
 fn numbers_for(endings: [Text], seed: Int = 1) -> List<Int> {
-  town = village("4,6")
+  town = tiny_yard("4,6")
   text = List.filled_by(endings.size, index => "at {index + 1} {endings[index]}").join("\n")
   choose_numbers(sheet.parse(text, town, 25, 4).cues, Weather { town, focus: 1.8, seed })
 }
 
 // Lists the bolts that strike an object, from a scene file that has its cloud there.
 fn striking(name: Str, cloud: Str, seed: Int = 1) -> List<Int> {
-  town = village(cloud)
+  town = tiny_yard(cloud)
   List.filled_by(200, index => index + 1).filter(number => {
     town.skyline.objects[numbered_bolt(town, 1.8, seed, number).struck].name == name
   })

@@ -4,12 +4,12 @@ import ./bolt
 import ./channel { Node }
 import ./grid { Point }
 
-fn village() -> Scene {
+fn farm() -> Scene {
   scene.parse("backdrop 24 18\ncloud 12,17\nroof Barn: 2,4 9,4\nrod Pole: 20,5", 24)
 }
 
 fn grow(seed: Int, start: Point? = none) -> Channel {
-  town = village()
+  town = farm()
   var rng = random.new(seed)
   bolt.grow(Scene { ..town, start: start else town.start }, 1.5, edit rng).channel
 }
@@ -63,7 +63,7 @@ fn drawn_places(channel: Channel, links: Size, view: View) -> (List<Vec2>, List<
 
 test "in the flash, every side branch shows, and is dimmer than all of the main channel" {
   channel = grow(each(1..4))
-  stage = Stage.new(village(), 144, each(false, true))
+  stage = Stage.new(farm(), 144, each(false, true))
   (view, picture) = (stage.view, stage.flash_picture(channel))
   (main, side) = drawn_places(channel, channel.tip(), view)
   expect main.all(place => picture.light_at(place) == 765)
@@ -72,7 +72,7 @@ test "in the flash, every side branch shows, and is dimmer than all of the main 
 
 test "in a leading frame, the main channel is faint, and nothing is brighter" {
   channel = grow(each(1..4))
-  stage = Stage.new(village(), each(20, 144), false)
+  stage = Stage.new(farm(), each(20, 144), false)
   frame = frames.leader(channel, each(1, 3), 3, stage.view)
   (view, picture) = (stage.view, stage.picture(channel, frame))
   (main, _) = drawn_places(channel, frame.links, view)
@@ -85,7 +85,7 @@ test "in a leading frame, the main channel is faint, and nothing is brighter" {
 
 test "a picture of only the bolt is black away from it" {
   is_bolt_only = each(false, true)
-  stage = Stage.new(village(), 144, is_bolt_only)
+  stage = Stage.new(farm(), 144, is_bolt_only)
   corner = stage.flash_picture(grow(1)).light_at(Vec2.zero())
   expect (corner == 0) == is_bolt_only
 }
@@ -105,7 +105,7 @@ fn separates(stroke: strokes.Stroke, other: strokes.Stroke) -> Bool {
 }
 
 test "lines that are drawn off the grid still never cross" {
-  town = if each(false, true) { scene.parse("backdrop 2 24\ncloud 0,24", 24) } else { village() }
+  town = if each(false, true) { scene.parse("backdrop 2 24\ncloud 0,24", 24) } else { farm() }
   var rng = random.new(each(1..20))
   channel = bolt.grow(town, 1.5, edit rng).channel
   view = View.new(town.skyline.grid, 240)
@@ -199,7 +199,7 @@ test "every frame shows the bolt in one piece, from the cloud onward" (
 test "the contact is dark in the last leading frame, and white in the flash" {
   channel = grow(each(1..4))
   count: u16 = each(1, 4, 65_535)
-  stage = Stage.new(village(), 144, true)
+  stage = Stage.new(farm(), 144, true)
   contact = stage.view.place(channel.nodes[channel.tip()].at)
   bare = without_glow(frames.leader(channel, count, count, stage.view))
   expect stage.picture(channel, bare).light_at(contact) == 0
@@ -228,7 +228,7 @@ test "no line of a leading frame lights a pixel that the contact touches" (
 
 test "the quiet scene is the same for every bolt, and pure black with only the bolt" {
   is_bolt_only = each(false, true)
-  stage = Stage.new(village(), 144, is_bolt_only)
+  stage = Stage.new(farm(), 144, is_bolt_only)
   file = stage.paint(grow(1), frames.quiet)
   expect stage.paint(grow(1, start: Point { x: 3, y: 10 }), frames.quiet) == file
   expect stage.picture(grow(1), frames.quiet).pixels_with(1).size
@@ -236,8 +236,8 @@ test "the quiet scene is the same for every bolt, and pure black with only the b
 }
 
 test "the clouds light up where the bolt starts" {
-  stage = Stage.new(village(), 144, false)
-  (view, usual, moved) = (stage.view, village().start, Point { x: 3, y: 10 })
+  stage = Stage.new(farm(), 144, false)
+  (view, usual, moved) = (stage.view, farm().start, Point { x: 3, y: 10 })
 
   // This is the flash without its lines.
   frame = Frame { ..frames.flash(grow(1)), links: 0 }
@@ -250,7 +250,7 @@ test "the clouds light up where the bolt starts" {
 test "a fade begins with the flash, and only dims, but never below the quiet scene" {
   set_time_limit(120s)
   (channel, is_first, length) = (grow(1), each(true, false), each(5, 6, 10, 12))
-  stage = Stage.new(village(), each(3, 96), each(false, true))
+  stage = Stage.new(farm(), each(3, 96), each(false, true))
   quiet = stage.paint(channel, frames.quiet)
   var before = stage.paint(channel, frames.fading(channel, is_first, 0, length))
   if is_first { expect before == stage.paint(channel, frames.flash(channel)) }
@@ -276,9 +276,9 @@ test "in a fading frame, the bolt is in one piece, and nothing outshines the mai
   channel = grow(each(1..3))
   frame = frames.fading(channel, true, each(1, 6, 11), 12)
   size = each(20, 96)
-  Stage.new(village(), size, true).expect_one_piece(channel, frame)
+  Stage.new(farm(), size, true).expect_one_piece(channel, frame)
 
-  stage = Stage.new(village(), size, false)
+  stage = Stage.new(farm(), size, false)
   (view, picture) = (stage.view, stage.picture(channel, frame))
   (main, _) = drawn_places(channel, frame.links, view)
   dimmest = main.map(place => picture.light_at(place)).min() else panic("it has a link")
@@ -298,7 +298,7 @@ fn pruned(channel: Channel) -> Channel {
 test "a further flash and its fade look just like a bolt that has no side branches" {
   (channel, age) = (grow(each(1..3)), each(0, 1, 4))
   bare = pruned(channel)
-  stage = Stage.new(village(), 96, each(false, true))
+  stage = Stage.new(farm(), 96, each(false, true))
   expect bare.nodes.size < channel.nodes.size
   expect stage.paint(channel, frames.fading(channel, false, age, 5))
     == stage.paint(bare, frames.fading(bare, true, age, 5))

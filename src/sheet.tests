@@ -1,10 +1,11 @@
 import ./timeline { Timing }
 
-fn village() -> Scene {
+// The rod is named with a cue's own words.
+fn town_with_odd_name() -> Scene {
   scene.parse("backdrop 160 120\ncloud 80,110\nroof Barn: 10,30 60,30\nrod bolt  on #2: 120,50", 16)
 }
 
-fn read_sheet(text: Str) -> Sheet { parse(text, village(), 25, 4) }
+fn read_sheet(text: Str) -> Sheet { parse(text, town_with_odd_name(), 25, 4) }
 
 test "a sheet has comments and blank lines as a scene does, and a cue needs only two parts" {
   sheet = read_sheet("\u{feff}# Act one\r\n\r\n  at\t2  bolt 3 \r\n")
@@ -49,7 +50,7 @@ test "a loop's length is written as a time is, from 3 to 600" {
 test "every loop's length is read exactly" (length: Loop) { expect Loop.read("{length}") == length }
 
 fn mistake_in(text: Str) -> Mistake? {
-  town = village()
+  town = town_with_odd_name()
   _ = parse(text, town, 25, 4) catch mistake { return mistake }
   none
 }

@@ -81,7 +81,8 @@ test "a fourth flash has to be a whole second after the first across a loop's jo
 type Gap = Int where 0 <= it <= 1200
 type FewLeaders = u16 where it <= 6
 
-// The model works from the frames' numbers alone, in the ticket's words.
+// No cue may overlap another or make a fourth flash in a second, and no other may be refused. The
+// model works from the frames' numbers alone, so that it can't share a slip with Timeline.
 test "cues are refused just when they clash, and otherwise flash when they're told to" (
   cues: List<(Gap, FlashCount, Delay)>,
   leaders: FewLeaders,

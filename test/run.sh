@@ -20,29 +20,30 @@ expect_text() {
 }
 
 # The sample scene at the default sizes gives four bolts of five frames each, and their tally.
-expect_exit 0 "$PROGRAM" "$scene" --out storm
+expect_exit 0 "$PROGRAM" "$scene" --out defaults
 expect_text out 'Town hall rod'
-cmp out storm/tally.txt
-[ "$(ls storm/bolt-00[1-4]-[1-4]-leader.ppm storm/bolt-00[1-4]-5-flash.ppm | wc -l)" -eq 20 ]
-[ "$(head -n 2 storm/bolt-001-5-flash.ppm | tail -n 1)" = '1280 720' ]
-[ "$(wc -c < storm/bolt-001-5-flash.ppm)" -eq $((16 + 1280 * 720 * 3)) ]
+cmp out defaults/tally.txt
+[ "$(ls defaults/bolt-00[1-4]-[1-4]-leader.ppm defaults/bolt-00[1-4]-5-flash.ppm | wc -l)" -eq 20 ]
+[ "$(head -n 2 defaults/bolt-001-5-flash.ppm | tail -n 1)" = '1280 720' ]
+[ "$(wc -c < defaults/bolt-001-5-flash.ppm)" -eq $((16 + 1280 * 720 * 3)) ]
 
 # A bolt that grew beside others, on several cores, is the same when it's grown alone.
 expect_exit 0 "$PROGRAM" "$scene" --first 3 --bolts 1 --out again
-cmp storm/bolt-003-5-flash.ppm again/bolt-003-5-flash.ppm
+cmp defaults/bolt-003-5-flash.ppm again/bolt-003-5-flash.ppm
 
 # These are the bolts that the defaults have always given, and that README.md shows. If they change,
 # a designer loses every bolt that she has noted by its number.
-expect_text storm/tally.txt "St Anne's spire   spire         2  1 3"
-expect_text storm/tally.txt 'Cottages          roof          1  4'
-expect_text storm/tally.txt 'Town hall rod     rod           1  2'
-expect_exit 0 "$PROGRAM" "$scene" --bolt-only --leaders 0 --out cues
-cmp out storm/tally.txt
-cat cues/bolt-00[1-4]-1-flash.ppm | cksum > checksum
+expect_text defaults/tally.txt "St Anne's spire   spire         2  1 3"
+expect_text defaults/tally.txt 'Cottages          roof          1  4'
+expect_text defaults/tally.txt 'Town hall rod     rod           1  2'
+expect_exit 0 "$PROGRAM" "$scene" --bolt-only --leaders 0 --out on-black
+cmp out defaults/tally.txt
+cat on-black/bolt-00[1-4]-1-flash.ppm | cksum > checksum
 expect_text checksum '3475259789 11059264'
 
-# The clouds and the town, and the leading frames, are as they were before there were storms.
-cat storm/bolt-*.ppm | cksum > checksum
+# This pins the clouds, the town and the leading frames too, so that a picture that's made again
+# matches those that a designer already has.
+cat defaults/bolt-*.ppm | cksum > checksum
 expect_text checksum '2112739177 55296320'
 
 # The finest grid and the largest picture, on a narrow backdrop so that they take only seconds.

@@ -14,7 +14,7 @@ END
 [ "$(ls show | wc -l)" -eq $((243 + 3)) ]
 [ "$(wc -c < show/thunder.wav)" -eq $((44 + 243 * 1920 * 2)) ]
 
-# Its files are as they were before there were loops.
+# This pins every frame and the sound, so that a storm that has been rehearsed can be made again.
 [ "$(cat show/frame-*.ppm show/thunder.wav show/timing.txt show/tally.txt | cksum)" = '1683286134 42927865' ]
 
 # Its leading frames and first flash are the bolt's loose pictures.
