@@ -22,9 +22,9 @@
    cue has the same bolt, frames and pictures as without `--loop`, so light never comes round.
 10. A storm that's refused changes no file. One that has passed its checks may remove the files that
     it would replace, but no others.
-11. However a run ends, even if it's killed, the frames saved in its folder are all one storm's, from
-    frame 0 without a gap. There may be none. `thunder.wav` and `timing.txt` are there only beside
-    their own whole storm. This holds for one run at a time.
+11. However a run ends, even if it's killed, the frames saved in its folder are all one storm's,
+    from frame 0 without a gap. There may be none. `thunder.wav` and `timing.txt` are there only
+    beside their own whole storm. This holds for one run at a time.
 
 ## Other rules that a user would notice
 ### Scenes and names
